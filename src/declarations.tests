@@ -1,0 +1,45 @@
+fn marks(text: Str) -> Text {
+  parse(text).slots.map(slot => "{slot.path} {slot.mark.name}").join(", ")
+}
+
+fn problem(text: Str) -> Text {
+  _ = parse(text) catch e { return "{e.line}:{e.column}: {e.message}" }
+  "accepted"
+}
+
+test "every field, variant and item gets a slot" {
+  expect marks(`enum E { A, box B(u8), C { x: Option<Box<S>> }, } struct S;`)
+    == "E.A unmarked, E.B.0 unmarked, E.B boxed, E.C.x.Some boxed, E.C.x unmarked, E.C unmarked"
+}
+
+test "an inline field pins its variant and its items, but not a Vec's" {
+  expect marks(`enum E { A(inline [Option<u8>; 2]) }`)
+    == "E.A.0[].Some implied_inline, E.A.0[] implied_inline, E.A.0 inline, E.A implied_inline"
+  expect marks(`struct S { inline v: Vec<Box<S>> }`) == "S.v[] boxed, S.v inline"
+  expect marks(`enum E { inline A(u8) }`) == "E.A.0 unmarked, E.A inline"
+}
+
+test "a field or a variant may have a mark's name" {
+  expect marks(`struct S { inline: bool, inline box: u8 } enum E { box, inline }`)
+    == "S.inline unmarked, S.box inline, E.box unmarked, E.inline unmarked"
+}
+
+test "mistakes are reported where they are" {
+  expect problem("// one\nstruct S(T)") == "2:10: there's no type named T"
+  expect problem("struct S; struct S;") == "1:18: there's already a type named S"
+  expect problem("struct u8;") == "1:8: there's already a type named u8"
+  expect problem(`struct S { a: u8, a: u8 }`) == "1:19: S.a is declared twice"
+  expect problem(`enum E { A, A }`) == "1:13: E.A is declared twice"
+  expect problem(`enum E {}`) == "1:9: expected a variant"
+  expect problem("struct S(u8 u8)") == "1:13: expected `,` or `)`"
+  expect problem("union U") == "1:1: expected `struct` or `enum`"
+  expect problem("struct S([u8; 99999999999999999])") == "1:15: expected a length from 0 to 2^56"
+  expect problem("struct S(Box<Box<u8>>)") == "1:14: a Box can't hold another Box directly"
+  expect problem("struct S(" + "Vec<".repeat(1000)).ends_with("this type nests too deeply")
+}
+
+test "a box that contradicts an inline mark is refused" {
+  expect problem("struct S(inline Box<u8>)") == "1:17: S.0 can't be both inline and boxed"
+  expect problem("struct S(inline [Box<u8>; 2])") == "1:18: S.0[] can't be both inline and boxed"
+  expect problem(`enum E { box A(inline u8) }`) == "1:10: E.A is boxed, but has an inline field"
+}

@@ -1,0 +1,59 @@
+// Type declarations as a graph. A node is a type, and a slot is a place where one type holds
+// another. Each slot is one decision: its value sits inline, or behind a reference.
+
+pub type NodeId = index of Schema.nodes
+pub type SlotId = index of Schema.slots
+
+// Says which slots are boxed.
+pub type Boxes = SideTable<SlotId, Bool>
+
+pub type ScalarKind = boolean | character | unsigned | signed | float
+
+// A scalar without a fixed size is as wide as a pointer.
+pub table Scalar | kind: ScalarKind | fixed_size: Int? {
+  bool           | :boolean         | 1
+  char           | :character       | 4
+  u8             | :unsigned        | 1
+  u16            | :unsigned        | 2
+  u32            | :unsigned        | 4
+  u64            | :unsigned        | 8
+  u128           | :unsigned        | 16
+  usize          | :unsigned        | none
+  i8             | :signed          | 1
+  i16            | :signed          | 2
+  i32            | :signed          | 4
+  i64            | :signed          | 8
+  i128           | :signed          | 16
+  isize          | :signed          | none
+  f32            | :float           | 4
+  f64            | :float           | 8
+}
+
+pub type Shape =
+  | scalar(Scalar)
+  | string
+  | record  // has a slot for each named field
+  | tuple   // has a slot for each numbered field
+  | choice  // has a slot for each variant, which holds a record or a tuple
+  | option  // has one slot, as do the two below
+  | array(length: Size)
+  | vector
+
+// `name` is the word that a sample of this type begins with. It's empty for the built-in types.
+pub data Node { name: Text, shape: Shape, slots: List<SlotId> = [] }
+
+// What the declarations say about a slot.
+pub table Mark   | is_pinned: Bool {
+  unmarked       | false
+  boxed          | false
+  inline         | true
+  implied_inline | true  // the variant around an inline field, or an item inside one
+}
+
+// `path` names the slot in messages, as in `Expr.Call.arguments[]`.
+pub data Slot { name: Text, path: Text, owner: NodeId, target: NodeId, mark: Mark }
+
+// `types` has the declared types, in the order of their declarations.
+pub data Schema { nodes: List<Node> = [], slots: List<Slot> = [], types: Map<Text, NodeId> = Map() }
+
+pub fn Schema.declared_boxes(self) -> Boxes { Boxes.filled_by(@slots, slot => slot.mark is :boxed) }
