@@ -1,0 +1,58 @@
+// Writes declarations back out, with a given choice of boxes.
+import ./schema { Boxes, Node, Schema, SlotId }
+
+type Printer { schema: read Schema, boxes: read Boxes }
+
+pub fn declarations_text(schema: Schema, boxes: Boxes) -> Text {
+  printer = Printer { schema, boxes }
+  schema.types.map((_, id) => printer.declaration(schema.nodes[id])).join("\n")
+}
+
+fn Printer.declaration(self, node: Node) -> Text {
+  if node.shape is :choice {
+    return block("enum {node.name}", node.slots.map(id => @variant(id)))
+  }
+
+  fields = @fields(node)
+  if fields.is_empty() { return "struct {node.name};\n" }
+  if node.shape is :tuple { return "struct {node.name}({fields.join(", ")});\n" }
+  block("struct {node.name}", fields)
+}
+
+fn block(heading: Str, items: [Text]) -> Text {
+  lines = items.map(item => "  {item},\n")
+  "{heading} \{\n{lines.join("")}}\n"
+}
+
+fn Printer.variant(self, id: SlotId) -> Text {
+  payload = @schema.nodes[@schema.slots[id].target]
+  heading = "{if @boxes[id] { "box " } else { @inline_mark(id) }}{payload.name}"
+  fields = @fields(payload).join(", ")
+  if fields.is_empty() { return heading }
+  if payload.shape is :tuple { "{heading}({fields})" } else { "{heading} \{ {fields} }" }
+}
+
+fn Printer.fields(self, node: Node) -> List<Text> {
+  node.slots.map(id => {
+    label = if node.shape is :tuple { "" } else { "{@schema.slots[id].name}: " }
+    "{@inline_mark(id)}{label}{@slot_type(id)}"
+  })
+}
+
+fn Printer.inline_mark(self, id: SlotId) -> Str {
+  if @schema.slots[id].mark is :inline { "inline " } else { "" }
+}
+
+fn Printer.slot_type(self, id: SlotId) -> Text {
+  node = @schema.nodes[@schema.slots[id].target]
+  text: Text = match node.shape {
+    :scalar(scalar) => scalar.name
+    :string => "String"
+    :record | :tuple | :choice => node.name
+    :option => "Option<{@slot_type(node.slots[0])}>"
+    :array(length) => "[{@slot_type(node.slots[0])}; {length}]"
+    :vector => "Vec<{@slot_type(node.slots[0])}>"
+  }
+
+  if @boxes[id] { "Box<{text}>" } else { text }
+}
