@@ -1,5 +1,6 @@
 // Type declarations as a graph. A node is a type, and a slot is a place where one type holds
 // another. Each slot is one decision: its value sits inline, or behind a reference.
+import ./layout { Alignment, Machine }
 
 pub type NodeId = index of Schema.nodes
 pub type SlotId = index of Schema.slots
@@ -10,7 +11,7 @@ pub type Boxes = SideTable<SlotId, Bool>
 pub type ScalarKind = boolean | character | unsigned | signed | float
 
 // A scalar without a fixed size is as wide as a pointer.
-pub table Scalar | kind: ScalarKind | fixed_size: Int? {
+pub table Scalar | kind: ScalarKind | fixed_size: Alignment? {
   bool           | :boolean         | 1
   char           | :character       | 4
   u8             | :unsigned        | 1
@@ -28,6 +29,8 @@ pub table Scalar | kind: ScalarKind | fixed_size: Int? {
   f32            | :float           | 4
   f64            | :float           | 8
 }
+
+pub fn Scalar.size_on(self, machine: Machine) -> Alignment { @fixed_size else machine.pointer_size }
 
 pub type Shape =
   | scalar(Scalar)
