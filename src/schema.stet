@@ -1,5 +1,6 @@
 // Type declarations as a graph. A node is a type, and a slot is a place where one type holds
 // another. Each slot is one decision: its value sits inline, or behind a reference.
+import graph { Graph }
 import ./layout { Alignment, Machine }
 
 pub type NodeId = index of Schema.nodes
@@ -60,3 +61,26 @@ pub data Slot { name: Text, path: Text, owner: NodeId, target: NodeId, mark: Mar
 pub data Schema { nodes: List<Node> = [], slots: List<Slot> = [], types: Map<Text, NodeId> = Map() }
 
 pub fn Schema.declared_boxes(self) -> Boxes { Boxes.filled_by(@slots, slot => slot.mark is :boxed) }
+
+// Whether a slot's value, unless it's boxed, lies in the bytes of the slot's owner.
+pub fn Schema.is_embedded(self, slot: SlotId) -> Bool {
+  @nodes[@slots[slot].owner].shape is not :vector
+}
+
+// Has an edge from each type to the types that lie in its bytes. A cycle is an infinite size.
+pub fn Schema.containment(self, boxes: Boxes) -> Graph {
+  Graph.of(@nodes, (edges, node) => {
+    for slot in node.slots {
+      if @is_embedded(slot) and not boxes[slot] { edges.add(Int(@slots[slot].target)) }
+    }
+  })
+}
+
+// Names a type in a message. A type that has no declaration is named for the slot that holds it.
+pub fn Schema.describe(self, id: NodeId) -> Str {
+  name = @nodes[id].name
+  if @types.get(name) == id { return name }
+  holder =
+    @slots.first_where(slot => slot.target == id) else panic("a slot holds each unnamed type")
+  holder.path
+}

@@ -1,0 +1,43 @@
+import ./helpers { load }
+
+fn as_declared(workload: Workload) -> Measurement {
+  workload.measure(workload.schema.declared_boxes())
+}
+
+fn first_size(types: Str) -> Int { as_declared(load(types)).layouts.items[0].size }
+
+test "types have C's sizes" {
+  expect first_size("struct S(u8, u64, u8)") == 24
+  expect first_size("struct S(u8, T) struct T(u8, u128)") == 48
+  expect first_size(`enum E { A, B }`) == 1
+  expect first_size(`enum E { A([u8; 9]), B(u64) }`) == 24
+  expect first_size(`enum E { box A([u8; 9]), B(u64) }`) == 16
+  expect first_size("struct S(Option<u64>)") == 16
+  expect first_size("struct S(Option<Box<S>>)") == 8
+  expect first_size("struct S(Vec<S>)") == 24
+  expect first_size("struct S(u8, [u64; 0])") == 8
+}
+
+test "a type that holds itself, or outgrows the address space, has no size" {
+  expect first_size("struct S(Option<S>)") fails SizeError.infinite
+  expect first_size("struct S([[u8; 4000000000]; 4000000000])") fails SizeError.oversized(_)
+  expect as_declared(load("struct S([u8; 4000000000])", machine: Machine {
+    pointer_size: 4,
+  })) fails SizeError.oversized(_)
+}
+
+test "a total has each root, box and buffer" {
+  measured = as_declared(
+    load(
+      "struct S(Box<[u64; 4]>, Vec<Box<u8>>, String)",
+      `S = S([1, 2, 3, 4], [1, 2, 3, 4, 5, 6], "")`,
+    )
+  )
+  expect measured.bytes == 56 + 48 + 64 + 6 * 32
+  expect measured.hops == 1 + 1 + 6
+}
+
+test "a total may be too large for 64 bits" {
+  workload = load("struct S(Option<[u8; 9999999999999999]>)", "S = S(None) ".repeat(2000))
+  expect "{as_declared(workload).bytes}" == "20000000000000000000"
+}
