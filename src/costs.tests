@@ -1,4 +1,5 @@
-import ./helpers { load }
+import ./helpers { load, load_world }
+import ./worlds { random_boxes, random_world }
 
 fn as_declared(workload: Workload) -> Measurement {
   workload.measure(workload.schema.declared_boxes())
@@ -40,4 +41,17 @@ test "a total has each root, box and buffer" {
 test "a total may be too large for 64 bits" {
   workload = load("struct S(Option<[u8; 9999999999999999]>)", "S = S(None) ".repeat(2000))
   expect "{as_declared(workload).bytes}" == "20000000000000000000"
+}
+
+test "the totals are those of the samples, laid out one value at a time" (seed: u32) {
+  world = random_world(seed)
+  boxed = random_boxes(world, seed)
+  workload = load_world(world, boxed)
+  if world.is_finite(boxed) {
+    measured = as_declared(workload)
+    usage = world.usage(boxed)
+    expect measured.bytes == usage.bytes and measured.hops == usage.hops
+  } else {
+    expect as_declared(workload) fails SizeError.infinite
+  }
 }

@@ -1,11 +1,25 @@
 import ./costs { Workload }
 import ./declarations
 import ./layout { Machine }
+import ./model { World }
 import ./samples { Census }
+import ./worlds
 
 pub fn load(types: Str, values: Str = "", machine: Machine = Machine {}) -> Workload {
   schema = declarations.parse(types)
   var census = Census.new(schema)
   census.add(schema, machine, values)
   Workload { schema, census, machine }
+}
+
+// Gives the program a model's types and samples, with these paths declared as boxes.
+pub fn load_world(world: World, boxed: Set<Text>) -> Workload {
+  machine = Machine {
+    pointer_size: world.pointer_size,
+    header: u32(world.header),
+    granule: u32(world.granule),
+    min_block: u32(world.min_block),
+  }
+
+  load(worlds.types_text(world, boxed), worlds.samples_text(world), machine)
 }

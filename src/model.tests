@@ -1,0 +1,139 @@
+// A slow, plain model of the layout rules, which keeps every value as a tree and pads a byte at a
+// time. It shares no code with the program. A choice of boxes is a set of paths.
+
+pub type Kind =
+  | integer(size: Int)
+  | string
+  | named(Int)
+  | record
+  | tuple
+  | choice
+  | option
+  | array(Int)
+  | vector
+
+// A type where it's written: as a declaration, a variant, a field or an item.
+pub data Type {
+  name: Text,
+  path: Text,
+  kind: Kind,
+  is_inline: Bool = false,
+  parts: List<Type> = [],
+}
+
+pub data Value { variant: Int = 0, text: Text = "", parts: List<Value> = [] }
+pub data Sample { type_number: Int, value: Value }
+pub data Usage { bytes: Int, hops: Int }
+
+pub data World {
+  types: List<Type>,
+  samples: List<Sample>,
+  pointer_size: Int,
+  header: Int,
+  granule: Int,
+  min_block: Int,
+}
+
+pub fn World.is_finite(self, boxed: Set<Text>) -> Bool {
+  @types.all(declared => @ends_within(declared, @types.size, boxed))
+}
+
+fn World.ends_within(self, of: Type, names_left: Int, boxed: Set<Text>) -> Bool {
+  if boxed.has(of.path) { return true }
+  match of.kind {
+    :vector => true
+    :named(number) => names_left > 0 and @ends_within(@types[number], names_left - 1, boxed)
+    else => of.parts.all(part => @ends_within(part, names_left, boxed))
+  }
+}
+
+// The paths that can be boxed without moving any part of an inline field out of its type.
+pub fn World.free_paths(self) -> List<Text> {
+  @types.flat_map(declared => declared.parts.flat_map(part => free_paths(part)))
+}
+
+fn free_paths(of: Type) -> List<Text> {
+  below = of.parts.flat_map(part => {
+    free_paths(Type {
+      ..part,
+      is_inline: part.is_inline or (of.is_inline and of.kind is :option | :array(_)),
+    })
+  })
+
+  if of.is_inline or of.parts.any(part => part.is_inline) { below } else { below + [of.path] }
+}
+
+fn pad(offset: Int, multiple: Int) -> Int {
+  var padded = offset
+  while padded % multiple != 0 { padded += 1 }
+  padded
+}
+
+// Layouts are pairs of a size and an alignment.
+fn c_struct(fields: [(Int, Int)]) -> (Int, Int) {
+  var end = 0, strictest = 1
+  for (size, alignment) in fields {
+    end = pad(end, alignment) + size
+    strictest = max(strictest, alignment)
+  }
+
+  (pad(end, strictest), strictest)
+}
+
+fn c_union(members: [(Int, Int)]) -> (Int, Int) {
+  strictest = members.map(member => member.1).max() else 1
+  (pad(members.map(member => member.0).max() else 0, strictest), strictest)
+}
+
+fn World.stored(self, of: Type, boxed: Set<Text>) -> (Int, Int) {
+  if boxed.has(of.path) { (@pointer_size, @pointer_size) } else { @layout(of, boxed) }
+}
+
+fn World.layout(self, of: Type, boxed: Set<Text>) -> (Int, Int) {
+  match of.kind {
+    :integer(size) => (size, size)
+    :string | :vector => (3 * @pointer_size, @pointer_size)
+    :named(number) => @layout(@types[number], boxed)
+    :record | :tuple => c_struct(of.parts.map(part => @stored(part, boxed)))
+    :choice => c_struct([(1, 1), c_union(of.parts.map(part => @stored(part, boxed)))])
+    :option if boxed.has(of.parts[0].path) => (@pointer_size, @pointer_size)
+    :option => c_struct([(1, 1), @layout(of.parts[0], boxed)])
+    :array(length) => {
+      (size, alignment) = @stored(of.parts[0], boxed)
+      (size * length, alignment)
+    }
+  }
+}
+
+pub fn World.usage(self, boxed: Set<Text>) -> Usage {
+  var usage = Usage { bytes: 0, hops: 0 }
+  for sample in @samples {
+    usage.bytes += @layout(@types[sample.type_number], boxed).0
+    @walk(@types[sample.type_number], sample.value, boxed, edit usage)
+  }
+
+  usage
+}
+
+fn World.walk(self, of: Type, value: Value, boxed: Set<Text>, edit usage: Usage) {
+  if boxed.has(of.path) { @allocate(@layout(of, boxed).0, edit usage) }
+  if of.kind is :named(number) { return @walk(@types[number], value, boxed, edit usage) }
+  if value.text != "" { @allocate(value.text.size, edit usage) }
+  if of.kind is :vector and not value.parts.is_empty() {
+    @allocate(value.parts.size * @stored(of.parts[0], boxed).0, edit usage)
+  }
+
+  for at, part in value.parts {
+    @walk(
+      of.parts[if of.kind is :record | :tuple { at } else { value.variant }],
+      part,
+      boxed,
+      edit usage,
+    )
+  }
+}
+
+fn World.allocate(self, size: Int, edit usage: Usage) {
+  usage.bytes += pad(max(size + @header, @min_block), @granule)
+  usage.hops += 1
+}

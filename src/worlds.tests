@@ -1,0 +1,174 @@
+// Makes up types and samples for the model, and writes them out as the program's input.
+import random { Rng }
+import ./model { Kind, Sample, Type, Value, World }
+
+type Maker { rng: Rng, type_count: Int, inline_chance: F64 }
+
+pub fn random_world(seed: Int) -> World {
+  var rng = random.new(seed)
+  var maker = Maker {
+    type_count: 1 + rng.below(4),
+    inline_chance: [0.0, 0.1, 0.4][rng.below(3)],
+    rng: random.stream(seed, 1),
+  }
+
+  types = List.filled_by(maker.type_count, number => maker.declaration("T{number}"))
+
+  var samples = List<Sample>()
+  for _ in 0..rng.below(40) {
+    type_number = skewed(edit rng, types.size)
+    value = random_value(edit rng, types, types[type_number], depth: 0) else continue
+    samples.push(Sample { type_number, value })
+  }
+
+  World {
+    types,
+    samples,
+    pointer_size: [4, 8, 8][rng.below(3)],
+    header: [0, 8, 16][rng.below(3)],
+    granule: [1, 8, 16, 24][rng.below(4)],
+    min_block: [0, 32][rng.below(2)],
+  }
+}
+
+pub fn random_boxes(world: World, seed: Int) -> Set<Text> {
+  var rng = random.stream(seed, 2)
+  chance = [0.0, 0.2, 0.7][rng.below(3)]
+  Set.of(world.free_paths().filter(_ => rng.chance(chance)))
+}
+
+// Mostly 0, so that the other choices are rare, as in real data.
+fn skewed(edit rng: Rng, count: Int) -> Int {
+  if rng.chance(0.6) { 0 } else { rng.below(count) }
+}
+
+fn Maker.declaration(edit self, name: Str) -> Type {
+  if @rng.chance(0.4) { return @fields(name, name) }
+  parts = List.filled_by(1 + @rng.below(4), at => {
+    Type { ..@fields("V{at}", "{name}.V{at}"), is_inline: @rng.chance(@inline_chance) }
+  })
+
+  Type { name, path: name, kind: :choice, parts }
+}
+
+fn Maker.fields(edit self, name: Str, path: Str) -> Type {
+  kind: Kind = if @rng.chance(0.5) { :record } else { :tuple }
+  parts = List.filled_by(@rng.below(4), at => {
+    label = if kind is :record { "f{at}" } else { "{at}" }
+    Type { ..@field_type("{path}.{label}"), name: label, is_inline: @rng.chance(@inline_chance) }
+  })
+
+  Type { name, path, kind, parts }
+}
+
+fn Maker.field_type(edit self, path: Str) -> Type {
+  kind: Kind = match @rng.below(if path.size < 16 { 12 } else { 8 }) {
+    0..=3 => :integer(1 << @rng.below(5))
+    4 => :string
+    5..=7 => :named(@rng.below(@type_count))
+    8 | 9 => :option
+    10 => :array(@rng.below(7))
+    else => :vector
+  }
+
+  parts: List<Type> = match kind {
+    :option => [@field_type("{path}.Some")]
+    :array(_) | :vector => [@field_type("{path}[]")]
+    else => []
+  }
+
+  Type { name: "", path, kind, parts }
+}
+
+// Gives up if the value gets too deep, since some types have no finite values.
+fn random_value(edit rng: Rng, types: [Type], of: Type, depth: Int) -> Value? {
+  if depth > 14 { return none }
+  if of.kind is :named(number) {
+    return random_value(edit rng, types, types[number], depth + 1)
+  }
+
+  if of.kind is :string { return Value { text: "é".repeat(rng.below(20)) } }
+
+  var value = Value {
+    variant: if of.kind is :choice { skewed(edit rng, of.parts.size) } else { 0 },
+  }
+
+  count = match of.kind {
+    :choice => 1
+    :option => skewed(edit rng, 2)
+    :vector => skewed(edit rng, 6)
+    :array(length) => length
+    else => of.parts.size
+  }
+
+  for at in 0..count {
+    part = of.parts[if of.kind is :record | :tuple { at } else { value.variant }]
+    value.parts.push(try random_value(edit rng, types, part, depth + 1))
+  }
+
+  value
+}
+
+pub fn types_text(world: World, boxed: Set<Text>) -> Text {
+  world.types.map(declared => declaration_text(declared, boxed)).join("\n")
+}
+
+fn declaration_text(declared: Type, boxed: Set<Text>) -> Text {
+  "{if declared.kind is :choice { "enum" } else { "struct" }} {type_text(declared, boxed)}"
+}
+
+fn type_text(of: Type, boxed: Set<Text>) -> Text {
+  parts = of.parts.map(part => part_text(of.kind, part, boxed)).join(", ")
+  match of.kind {
+    :integer(size) => "u{8 * size}"
+    :string => "String"
+    :named(number) => "T{number}"
+    :record | :choice => "{of.name} \{ {parts} }"
+    :tuple => "{of.name}({parts})"
+    :option => "Option<{parts}>"
+    :array(length) => "[{parts}; {length}]"
+    :vector => "Vec<{parts}>"
+  }
+}
+
+fn part_text(owner: Kind, part: Type, boxed: Set<Text>) -> Text {
+  var text = type_text(part, boxed)
+  if boxed.has(part.path) {
+    text = if owner is :choice { "box {text}" } else { "Box<{text}>" }
+  }
+
+  if owner is :record { text = "{part.name}: {text}" }
+  if part.is_inline { "inline {text}" } else { text }
+}
+
+pub fn samples_text(world: World) -> Text {
+  lines = world.samples.map(sample => {
+    root = world.types[sample.type_number]
+    "{root.name} = {value_text(world, root, sample.value)}"
+  })
+
+  lines.join("\n")
+}
+
+fn value_text(world: World, of: Type, value: Value) -> Text {
+  if of.kind is :named(number) { return value_text(world, world.types[number], value) }
+
+  parts = List
+    .filled_by(value.parts.size, at => {
+      part = of.parts[if of.kind is :record | :tuple { at } else { value.variant }]
+      text = value_text(world, part, value.parts[at])
+      if of.kind is :record { "{part.name}: {text}" } else { text }
+    })
+    .join(", ")
+
+  match of.kind {
+    :integer(_) => "7"
+    :string => "\"{value.text}\""
+    :named(_) | :choice => parts
+    :record | :tuple if parts == "" => of.name
+    :record => "{of.name} \{ {parts} }"
+    :tuple => "{of.name}({parts})"
+    :option => if parts == "" { "None" } else { "Some({parts})" }
+    :array(_) | :vector => "[{parts}]"
+  }
+}
