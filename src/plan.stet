@@ -1,0 +1,166 @@
+// A choice of boxes that's cheap to change and to change back. Moving one slot lays out only the
+// types that enclose it, innermost first, and stops where a layout comes out as it was.
+import ./costs { Layouts, Workload }
+import ./layout { Layout }
+import ./schema { Boxes, NodeId, SlotId }
+
+// Lower is better. A box that saves no bytes loses on its hops, or else just for being a box.
+pub data Score { bytes: i128, hops: Int, box_count: Int }
+
+pub Score is Ordered
+
+// Why a slot can't be moved.
+pub type Refusal = pinned | infinite | oversized
+
+// Every type has a size that fits the machine. A type's rank is above those of all the types that
+// lie in its bytes, which rules out cycles and gives the order in which to lay them out.
+pub type Plan {
+  pub readonly workload: read Workload,
+  pub readonly boxes: Boxes,
+  pub readonly layouts: Layouts,
+  pub readonly score: Score,
+  pub readonly holders: SideTable<NodeId, List<SlotId>>,  // the slots that hold each type
+  ranks: SideTable<NodeId, Int>,
+  queue: Heap<(Int, NodeId)> = Heap(),  // the types to visit, by rank; empty between calls
+  is_queued: SideTable<NodeId, Bool>,
+  journal: List<Undo> = [],
+}
+
+type Undo = flip(SlotId) | layout(NodeId, Layout) | rank(NodeId, Int)
+
+pub type Checkpoint { pub readonly score: Score, journal_size: Size }
+
+// Fails with a SizeError unless these boxes give every type a size.
+pub fn Plan.new(workload: Workload, take boxes: Boxes) -> Plan {
+  schema = workload.schema
+  measured = workload.measure(boxes)
+  score = Score {
+    bytes: measured.bytes,
+    hops: measured.hops,
+    box_count: boxes.items.count(is_boxed => is_boxed),
+  }
+
+  var holders = SideTable<NodeId, List<SlotId>>.filled(schema.nodes, [])
+  for id: SlotId, slot in schema.slots { holders[slot.target].push(id) }
+
+  components = schema.containment(boxes).strongly_connected_components()
+  Plan {
+    workload,
+    boxes,
+    layouts: measured.layouts,
+    score,
+    holders,
+    ranks: SideTable { items: components.labels.map(label => Int(label)) },
+    is_queued: SideTable.filled(schema.nodes, false),
+  }
+}
+
+// Boxes an inline slot or inlines a boxed one. A refusal leaves the plan as it was.
+pub fn Plan.flip(edit self, id: SlotId) -> Refusal? {
+  slot = @workload.schema.slots[id]
+  if slot.mark.is_pinned { return :pinned }
+
+  start = @checkpoint()
+  if @boxes[id] and @workload.schema.is_embedded(id) and not @rank_above(slot.owner, slot.target) {
+    @roll_back(start)
+    return :infinite
+  }
+
+  @toggle(id)
+  @enqueue(slot.owner)
+  @lay_out_queued() catch _ {
+    @roll_back(start)
+    return :oversized
+  }
+
+  none
+}
+
+pub fn Plan.checkpoint(self) -> Checkpoint {
+  Checkpoint { score: @score, journal_size: @journal.size }
+}
+
+pub fn Plan.roll_back(edit self, to: Checkpoint) {
+  while @dequeue() is not none {}
+  for undo in reverse @journal[to.journal_size..] {
+    match undo {
+      :flip(slot) => @boxes[slot] = not @boxes[slot]
+      :layout(node, previous) => @layouts[node] = previous
+      :rank(node, previous) => @ranks[node] = previous
+    }
+  }
+
+  @journal.truncate(to.journal_size)
+  @score = to.score
+}
+
+// Keeps the changes so far for good. Earlier checkpoints mustn't be used again.
+pub fn Plan.commit(edit self) { @journal.clear() }
+
+fn Plan.toggle(edit self, id: SlotId) {
+  value = @layouts[@workload.schema.slots[id].target]
+  is_boxed = not @boxes[id]
+  @journal.push(:flip(id))
+  @boxes[id] = is_boxed
+
+  step = if is_boxed { 1 } else { -1 }
+  @score.bytes += @workload.heap_bytes(id, is_boxed, value)
+    - @workload.heap_bytes(id, not is_boxed, value)
+  @score.hops += step * @workload.census.values[id]
+  @score.box_count += step
+}
+
+// Raises `outer` above `inner`, and its enclosing types above it. Returns false if `inner` is one
+// of those, since it would then contain itself.
+fn Plan.rank_above(edit self, outer: NodeId, inner: NodeId) -> Bool {
+  @raise(outer, @ranks[inner] + 1)
+  while not @is_queued[inner] {
+    node = @dequeue() else return true
+    for at in 0..@holders[node].size {
+      holder = @holders[node][at]
+      if not @boxes[holder] and @workload.schema.is_embedded(holder) {
+        @raise(@workload.schema.slots[holder].owner, @ranks[node] + 1)
+      }
+    }
+  }
+
+  false
+}
+
+fn Plan.raise(edit self, node: NodeId, rank: Int) {
+  if @ranks[node] >= rank { return }
+  @enqueue(node)  // The old ranks are still a valid order, so under those it's visited just once.
+  @journal.push(:rank(node, @ranks[node]))
+  @ranks[node] = rank
+}
+
+fn Plan.lay_out_queued(edit self) {
+  while @dequeue() is some(node) {
+    previous = @layouts[node]
+    current = @workload.lay_out(node, @boxes, @layouts)
+    if current == previous { continue }
+
+    @journal.push(:layout(node, previous))
+    @layouts[node] = current
+    @score.bytes += @workload.root_bytes(node, current) - @workload.root_bytes(node, previous)
+    for at in 0..@holders[node].size {
+      holder = @holders[node][at]
+      is_boxed = @boxes[holder]
+      @score.bytes += @workload.heap_bytes(holder, is_boxed, current)
+        - @workload.heap_bytes(holder, is_boxed, previous)
+      if not is_boxed { @enqueue(@workload.schema.slots[holder].owner) }
+    }
+  }
+}
+
+fn Plan.enqueue(edit self, node: NodeId) {
+  if @is_queued[node] { return }
+  @is_queued[node] = true
+  @queue.push((@ranks[node], node), (a, b) => a.0 < b.0)
+}
+
+fn Plan.dequeue(edit self) -> NodeId? {
+  (_, node) = try @queue.pop((a, b) => a.0 < b.0)
+  @is_queued[node] = false
+  node
+}

@@ -1,0 +1,58 @@
+import random
+import ./costs { SizeError }
+import ./helpers { load, load_world }
+import ./worlds { random_world }
+
+fn flip_first(types: Str) -> Refusal? {
+  workload = load(types)
+  var plan = Plan.new(workload, workload.schema.declared_boxes())
+  refusal = plan.flip(SlotId.at(workload.schema.slots, 0))
+  expect_up_to_date(plan)
+  expect (refusal is none) == (plan.boxes != workload.schema.declared_boxes())
+  refusal
+}
+
+fn expect_up_to_date(plan: Plan) {
+  fresh = Plan.new(plan.workload, plan.boxes)
+  expect plan.score == fresh.score and plan.layouts == fresh.layouts
+}
+
+test "a move is refused if it breaks a mark or leaves a type without a size" {
+  expect flip_first("struct S(inline u128)") == :pinned
+  expect flip_first("struct S(Box<S>)") == :infinite
+  expect flip_first("struct S(Box<T>) struct T(Option<S>)") == :infinite
+  expect flip_first("struct S(Box<T>) struct T([u8; 999999999]) struct U([S; 999999999])")
+    == :oversized
+  expect flip_first("struct S(Vec<Box<S>>)") is none
+}
+
+test "after any moves and rollbacks, a plan agrees with one made from scratch" (seed: u32) {
+  world = random_world(seed)
+  all_boxed = Set.of(world.free_paths())
+  workload = load_world(world, all_boxed)
+  schema = workload.schema
+  if schema.slots.is_empty() or not world.is_finite(all_boxed) { return }
+
+  var rng = random.new(seed), plan = Plan.new(workload, workload.schema.declared_boxes())
+  var saved = plan.checkpoint(), saved_boxes = plan.boxes
+  for _ in 0..60 {
+    id = SlotId.at(schema.slots, rng.below(schema.slots.size))
+    var wanted = copy plan.boxes
+    wanted[id] = not wanted[id]
+    if plan.flip(id) is none {
+      expect plan.boxes == wanted
+    } else if all_boxed.has(schema.slots[id].path) {
+      expect workload.measure(wanted) fails SizeError.infinite
+    }
+
+    if rng.chance(0.2) {
+      plan.roll_back(saved)
+      expect plan.boxes == saved_boxes
+    } else if rng.chance(0.3) {
+      saved = plan.checkpoint()
+      saved_boxes = plan.boxes
+    }
+
+    expect_up_to_date(plan)
+  }
+}
