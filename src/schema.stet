@@ -84,3 +84,8 @@ pub fn Schema.describe(self, id: NodeId) -> Str {
     @slots.first_where(slot => slot.target == id) else panic("a slot holds each unnamed type")
   holder.path
 }
+
+// Whether to consider a new box here. A box inside an Option is never worse than one around it.
+pub fn Schema.is_boxable(self, slot: SlotId) -> Bool {
+  not @slots[slot].mark.is_pinned and @nodes[@slots[slot].target].shape is not :option
+}
