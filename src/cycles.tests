@@ -8,7 +8,8 @@ fn impossible(types: Str) -> List<Text> {
 }
 
 fn boxes_for(types: Str, values: Str = "") -> List<Text> {
-  boxed_paths(break_cycles(load(types, values)))
+  workload = load(types, values)
+  boxed_paths(workload, break_cycles(workload).boxes)
 }
 
 test "only the marks on an unbreakable cycle are impossible" {
@@ -40,7 +41,7 @@ test "the types come out finite, unless no boxes that respect the marks could do
   expect impossible_marks(workload.schema).is_empty() == is_possible
   if not is_possible { return }
 
-  boxed = Set.of(boxed_paths(break_cycles(workload)))
+  boxed = Set.of(boxed_paths(workload, break_cycles(workload).boxes))
   expect world.is_finite(boxed) and Set.of(world.free_paths()).has_all(boxed)
   expect (boxed == declared) == world.is_finite(declared)
 }

@@ -2,9 +2,8 @@ import ./costs { Workload }
 import ./declarations
 import ./layout { Machine }
 import ./model { World }
-import ./plan { Plan }
 import ./samples { Census }
-import ./schema { SlotId }
+import ./schema { Boxes, SlotId }
 import ./worlds
 
 pub fn load(types: Str, values: Str = "", machine: Machine = Machine {}) -> Workload {
@@ -26,10 +25,10 @@ pub fn load_world(world: World, boxed: Set<Text>) -> Workload {
   load(worlds.types_text(world, boxed), worlds.samples_text(world), machine)
 }
 
-pub fn boxed_paths(plan: Plan) -> List<Text> {
+pub fn boxed_paths(workload: Workload, boxes: Boxes) -> List<Text> {
   var paths = List<Text>()
-  for id: SlotId, slot in plan.workload.schema.slots {
-    if plan.boxes[id] { paths.push(slot.path) }
+  for id: SlotId, slot in workload.schema.slots {
+    if boxes[id] { paths.push(slot.path) }
   }
 
   paths

@@ -1,0 +1,39 @@
+import ./helpers { boxed_paths, load, load_world }
+import ./worlds { random_boxes, random_world }
+
+test "each kind of reason is given" {
+  expect advise(load("struct S(Option<S>)", "S = S(None)")).reasons.values() == [:breaks_cycle]
+  expect advise(load("struct S(Option<u64>)", "S = S(None)")).reasons.values() == [:saves(8)]
+  huge = "struct S(Box<T>) struct T(inline [u8; 999999999]) struct U(inline [S; 999999999])"
+  expect advise(load(huge)).reasons.values() == [:limits_size]
+}
+
+test "the model agrees with the totals, and with the reason for every box" (seed: u32) {
+  world = random_world(seed)
+  declared = random_boxes(world, seed)
+  workload = load_world(world, declared)
+  free = Set.of(world.free_paths())
+  if not world.is_finite(free) {
+    expect advise(workload) fails ImpossibleMarks { .. }
+    return
+  }
+
+  advice = advise(workload)
+  boxed = Set.of(boxed_paths(workload, advice.boxes))
+  expect world.is_finite(boxed) and free.has_all(boxed)
+
+  usage = world.usage(boxed)
+  expect advice.after.bytes == usage.bytes and advice.after.hops == usage.hops
+  expect (advice.cycle_boxes == 0) == world.is_finite(declared)
+  if advice.cycle_boxes == 0 { expect advice.before.bytes == world.usage(declared).bytes }
+
+  expect advice.reasons.size == boxed.size
+  for id, reason in advice.reasons {
+    without = boxed.difference(Set.of([workload.schema.slots[id].path]))
+    if world.is_finite(without) {
+      expect reason is :saves(bytes) and bytes == world.usage(without).bytes - usage.bytes
+    } else {
+      expect reason is :breaks_cycle
+    }
+  }
+}
