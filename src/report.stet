@@ -1,0 +1,88 @@
+// The command's output. All but the declarations is in comments, so it can be read back as input.
+import unicode { Align }
+import ./advice { Advice, Reason }
+import ./costs { Workload }
+import ./printer
+import ./schema { NodeId, Schema, SlotId }
+
+pub fn report_text(workload: Workload, advice: Advice) -> Text {
+  sections = [
+    printer.declarations_text(workload.schema, advice.boxes),
+    moves(workload.schema, advice),
+    sizes(workload, advice),
+    totals(advice),
+  ]
+  sections.filter(section => not section.is_empty()).join("\n")
+}
+
+fn moves(schema: Schema, advice: Advice) -> Text {
+  var rows = List<List<Text>>()
+  for id: SlotId, slot in schema.slots {
+    if advice.reasons.get(id) is some(reason) {
+      rows.push([slot.path, if slot.mark is :boxed { "keep box" } else { "box" }, explain(reason)])
+    } else if slot.mark is :boxed {
+      rows.push([slot.path, "unbox", "a box here saves nothing"])
+    }
+  }
+
+  comment_table(["place", "advice", "reason"], rows, [])
+}
+
+fn explain(reason: Reason) -> Text {
+  match reason {
+    :breaks_cycle => "breaks a cycle"
+    :limits_size => "keeps a type within the address space"
+    :saves(1) => "saves 1 byte"
+    :saves(bytes) => "saves {number(bytes)} bytes"
+  }
+}
+
+fn sizes(workload: Workload, advice: Advice) -> Text {
+  var counts = SideTable<NodeId, Int>.filled(workload.schema.nodes, 0)
+  for id: SlotId, slot in workload.schema.slots {
+    counts[slot.target] += workload.census.values[id]
+  }
+
+  var rows = List<List<Text>>()
+  for name, id in workload.schema.types {
+    count = workload.census.roots[id] + counts[id]
+    rows.push([
+      name,
+      if count == 0 { "not sampled" } else { number(count) },
+      number(advice.before.layouts[id].size),
+      number(advice.after.layouts[id].size),
+    ])
+  }
+
+  comment_table(["type", "values", "size before", "size after"], rows, label_and_numbers)
+}
+
+fn totals(advice: Advice) -> Text {
+  rows = [
+    comparison("bytes", advice.before.bytes, advice.after.bytes),
+    comparison("reference hops", advice.before.hops, advice.after.hops),
+  ]
+  var text = comment_table(["total", "before", "after", "change"], rows, label_and_numbers)
+  if advice.cycle_boxes > 0 {
+    added = advice.cycle_boxes.with_noun("box", "boxes")
+    text.add("\n// As declared, some types were infinite, so \"before\" has {added} added.\n")
+  }
+
+  text
+}
+
+fn comparison(label: Str, before: i128, after: i128) -> List<Text> {
+  sign = if after > before { "+" } else { "" }
+  [label, number(before), number(after), "{sign}{number(after - before)}"]
+}
+
+fn number(value: i128) -> Text { value.text().with_commas() }
+
+const label_and_numbers: List<Align> = [:left, :right, :right, :right]
+
+// A table without rows is left out.
+fn comment_table(take headings: List<Text>, rows: [List<Text>], alignments: [Align]) -> Text {
+  if rows.is_empty() { return "" }
+  formatted = unicode.format_table([headings] + rows, alignments)
+  formatted.lines().map(line => "// {line}\n").join("")
+}
