@@ -2,13 +2,24 @@
 // score, so it always ends.
 import ./layout { Layout }
 import ./plan { Checkpoint, Plan, Score }
-import ./schema { SlotId }
+import ./schema { NodeId, Schema, SlotId }
+
+// How many types a move looks into. Every type gets moves of its own, so a small number loses
+// little, and it keeps the cost of a move from growing with the whole schema.
+const reach = 16
 
 // Afterward, no single slot can be moved in or out to lower the score.
 pub fn improve(edit plan: Plan) {
   loop {
     before = plan.score
     flip_singly(edit plan)
+    for id: NodeId, node in plan.workload.schema.nodes {
+      if node.slots.size < 2 { continue }
+      shrink(edit plan, id)
+      widen(edit plan, id)
+      plan.commit()
+    }
+
     if plan.score == before { return }
   }
 }
@@ -27,6 +38,97 @@ fn flip_singly(edit plan: Plan) {
     flip_if_better(edit plan, id)
     plan.commit()
   }
+}
+
+// Boxes one part of a type after another, and keeps the best point along the way. An enum with two
+// bulky variants gains nothing until both are boxed.
+fn shrink(edit plan: Plan, node: NodeId) {
+  var best = plan.checkpoint()
+  for _ in 0..reach + 2 * plan.workload.schema.nodes[node].slots.size {
+    id = cheapest_box(plan, node) else break
+    if plan.flip(id) is not none { break }
+    if plan.score < best.score { best = plan.checkpoint() }
+  }
+
+  plan.roll_back(best)
+}
+
+// Inlines a type's boxes, smallest first, and keeps the best point along the way. Once an enum has
+// grown for one variant, others of that size fit for free.
+fn widen(edit plan: Plan, node: NodeId) {
+  var best = plan.checkpoint()
+  for id in boxes_within(plan, node).sorted_by(boxed => value_size(plan, boxed)) {
+    _ = plan.flip(id)
+    if plan.score < best.score { best = plan.checkpoint() }
+  }
+
+  plan.roll_back(best)
+}
+
+// Of the slots that set a type's size, finds the one whose boxes cost least for each byte removed.
+fn cheapest_box(plan: Plan, node: NodeId) -> SlotId? {
+  var cheapest: ((F64, Int), SlotId)? = none
+  explore(node, (outer, edit inner) => {
+    for id in size_setting_slots(plan, outer) {
+      removed = replaced_layout(plan, id).size - plan.workload.machine.pointer_size
+      if plan.boxes[id] or removed <= 0 { continue }
+      look_into(plan.workload.schema, id, edit inner)
+      if not plan.workload.schema.is_boxable(id) { continue }
+
+      block = Int(plan.workload.machine.block_size(value_size(plan, id)))
+      price = F64(plan.workload.census.values[id]) * F64(block) / F64(removed)
+      if cheapest is some((lowest, _)) and lowest <= (price, -removed) { continue }
+      cheapest = ((price, -removed), id)
+    }
+  })
+
+  (try cheapest).1
+}
+
+// These are an enum's largest variant, none of a Vec's slots, and all of another type's.
+fn size_setting_slots(plan: Plan, id: NodeId) -> [SlotId] {
+  node = plan.workload.schema.nodes[id]
+  if node.shape is :vector { return [] }
+  if node.shape is not :choice { return node.slots }
+
+  largest = node.slots.find_max_by(slot => if plan.boxes[slot] {
+    0
+  } else {
+    value_size(plan, slot)
+  }) else panic("an enum has a variant")
+
+  node.slots[largest..largest + 1]
+}
+
+// The boxed slots of a type, and of the types that it holds inline.
+fn boxes_within(plan: Plan, node: NodeId) -> List<SlotId> {
+  schema = plan.workload.schema
+  var found = List<SlotId>()
+  explore(node, (outer, edit inner) => {
+    for id in schema.nodes[outer].slots {
+      if plan.boxes[id] { found.push(id) } else { look_into(schema, id, edit inner) }
+    }
+  })
+
+  found
+}
+
+// Visits types breadth first. `visit` adds the ones that it leads to, with `look_into`.
+fn explore(start: NodeId, visit: fn(NodeId, edit List<NodeId>)) {
+  var nodes: List<NodeId> = [start], at = 0
+  while at < nodes.size {
+    visit(nodes[at], edit nodes)
+    at += 1
+  }
+}
+
+fn look_into(schema: Schema, id: SlotId, edit nodes: List<NodeId>) {
+  node = schema.slots[id].target
+  if nodes.size < reach and not schema.nodes[node].slots.is_empty() { nodes.push_unique(node) }
+}
+
+fn value_size(plan: Plan, id: SlotId) -> Size {
+  plan.layouts[plan.workload.schema.slots[id].target].size
 }
 
 fn flip_if_better(edit plan: Plan, id: SlotId) {

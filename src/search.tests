@@ -33,3 +33,17 @@ test "a saving counts only if it reaches the enclosing type" {
   expect boxes_for(inner + `enum Outer { C(inline Inner), D(inline [u64; 8]) }`, "Outer = C(A)")
     .is_empty()
 }
+
+test "equally bulky variants are boxed together" {
+  expect boxes_for(`enum E { A, B([u64; 8]), C([u64; 8]) }`, "E = A") == ["E.B", "E.C"]
+}
+
+test "rare fields of common variants are boxed together, through the types between" {
+  types = `enum E { A(S), B(T) } struct S(Option<[u64; 8]>) struct T(Option<[u64; 8]>)`
+  expect boxes_for(types, "E = A(S(None)) E = B(T(None))") == ["S.0.Some", "T.0.Some"]
+}
+
+test "equally bulky variants are inlined together" {
+  types = `enum E { box A([u64; 8]), box B([u64; 8]) }`
+  expect boxes_for(types, "E = A({bulk}) E = B({bulk})").is_empty()
+}
