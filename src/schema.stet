@@ -85,7 +85,10 @@ pub fn Schema.describe(self, id: NodeId) -> Str {
   holder.path
 }
 
-// Whether to consider a new box here. A box inside an Option is never worse than one around it.
-pub fn Schema.is_boxable(self, slot: SlotId) -> Bool {
-  not @slots[slot].mark.is_pinned and @nodes[@slots[slot].target].shape is not :option
+// Whether to consider a new box here. A box inside an Option is never worse than one around it,
+// unless the one around it also spares an outer Option its tag.
+pub fn Schema.is_boxable(self, id: SlotId) -> Bool {
+  slot = @slots[id]
+  not slot.mark.is_pinned
+    and (@nodes[slot.target].shape is not :option or @nodes[slot.owner].shape is :option)
 }

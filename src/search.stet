@@ -20,6 +20,11 @@ pub fn improve(edit plan: Plan) {
       plan.commit()
     }
 
+    for id: SlotId, _ in plan.workload.schema.slots {
+      if plan.boxes[id] { trade_away(edit plan, id) } else { trade_for(edit plan, id) }
+      plan.commit()
+    }
+
     if plan.score == before { return }
   }
 }
@@ -63,6 +68,51 @@ fn widen(edit plan: Plan, node: NodeId) {
   }
 
   plan.roll_back(best)
+}
+
+// Boxes a slot in exchange for the boxes near it, as when `Add(Box<Expr>, Box<Expr>)` becomes
+// `box Add(Expr, Expr)`.
+fn trade_for(edit plan: Plan, id: SlotId) {
+  if not could_shrink(plan, id) { return }
+  slot = plan.workload.schema.slots[id]
+  others = boxes_within(plan, slot.target) + boxes_around(plan, slot.owner)
+  start = plan.checkpoint()
+  if others.is_empty() or plan.flip(id) is not none { return }
+
+  for other in others.first_items(reach) { flip_if_better(edit plan, other) }
+  keep_if_better(edit plan, start)
+}
+
+// Inlines a slot in exchange for boxes on the parts of its value.
+fn trade_away(edit plan: Plan, id: SlotId) {
+  start = plan.checkpoint()
+  for _ in 0..reach {
+    part = cheapest_box(plan, plan.workload.schema.slots[id].target) else break
+    if plan.flip(part) is not none { break }
+
+    still_boxed = plan.checkpoint()
+    _ = plan.flip(id)
+    if plan.score < start.score { return }
+    plan.roll_back(still_boxed)
+  }
+
+  plan.roll_back(start)
+}
+
+// The nearest boxes that hold a type, either directly or inside other types.
+fn boxes_around(plan: Plan, node: NodeId) -> List<SlotId> {
+  var found = List<SlotId>()
+  explore(node, (inner, edit outer) => {
+    for id in plan.holders[inner] {
+      if plan.boxes[id] {
+        found.push(id)
+      } else if outer.size < reach {
+        outer.push_unique(plan.workload.schema.slots[id].owner)
+      }
+    }
+  })
+
+  found
 }
 
 // Of the slots that set a type's size, finds the one whose boxes cost least for each byte removed.

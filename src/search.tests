@@ -1,5 +1,8 @@
 import ./cycles
-import ./helpers { boxed_paths, load }
+import ./costs { Workload }
+import ./helpers { boxed_paths, load, load_world }
+import ./schema { Boxes }
+import ./worlds { random_boxes, random_world }
 
 fn boxes_for(types: Str, values: Str) -> List<Text> {
   workload = load(types, values)
@@ -46,4 +49,61 @@ test "rare fields of common variants are boxed together, through the types betwe
 test "equally bulky variants are inlined together" {
   types = `enum E { box A([u64; 8]), box B([u64; 8]) }`
   expect boxes_for(types, "E = A({bulk}) E = B({bulk})").is_empty()
+}
+
+test "two boxed fields are traded for one boxed variant" {
+  types = `enum E { Num(u64), Add(Box<E>, Box<E>) }`
+  expect boxes_for(types, "E = Add(Num(1), Num(2))") == ["E.Add"]
+}
+
+test "a boxed variant is traded for a box on its rare field" {
+  types = `enum E { A(u64), box B(Option<[u8; 20]>) }`
+  expect boxes_for(types, "E = A(1) ".repeat(9) + "E = B(None)") == ["E.B.0.Some"]
+}
+
+test "a cycle's box moves to a better place" {
+  types = "struct A(u64, Box<B>) struct B(u64, Option<A>)"
+  expect boxes_for(types, "A = A(1, B(2, None))") == ["B.1.Some"]
+}
+
+test "an Option is boxed whole inside another" {
+  expect boxes_for("struct S(Option<Option<u64>>)", "S = S(None)") == ["S.0.Some"]
+}
+
+// Tries every choice of boxes that respects the marks.
+fn least_bytes(workload: Workload) -> i128 {
+  var least = i128.max_value()
+  for subset in 0..1 << workload.schema.slots.count(slot => not slot.mark.is_pinned) {
+    var bits = subset, boxes = Boxes.new()
+    for slot in workload.schema.slots {
+      boxes.push(not slot.mark.is_pinned and bits % 2 == 1)
+      if not slot.mark.is_pinned { bits /= 2 }
+    }
+
+    measured = workload.measure(boxes) catch _ { continue }
+    least = min(least, measured.bytes)
+  }
+
+  least
+}
+
+// The search isn't exhaustive, so this pins down how close it gets. Its one miss needs several
+// boxes at once to lower an enum's alignment.
+test "the search nearly always finds the least memory that any boxes could give" {
+  set_time_limit(120s)
+  var tried = 0, percents_over = List<i128>()
+  for seed in 0..1000 {
+    world = random_world(seed)
+    free = Set.of(world.free_paths())
+    if not 4 <= free.size <= 14 or not world.is_finite(free) { continue }
+
+    workload = load_world(world, random_boxes(world, seed))
+    var plan = cycles.break_cycles(workload)
+    improve(edit plan)
+    tried += 1
+    least = least_bytes(workload)
+    if plan.score.bytes != least { percents_over.push(plan.score.bytes * 100 / least - 100) }
+  }
+
+  expect tried > 400 and percents_over == [4]
 }
