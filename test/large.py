@@ -1,0 +1,75 @@
+#!/usr/bin/env python3
+# Runs the built program, $PROGRAM, on large inputs of several shapes, and prints how long each took.
+import os
+import random
+import re
+import subprocess
+import time
+
+
+def totals(label, types, samples):
+    """Returns the bytes before and after."""
+    with open("types", "w") as file:
+        file.write(types)
+    start = time.monotonic()
+    run = subprocess.run([os.environ["PROGRAM"], "types"], input=samples, text=True,
+                         stdout=subprocess.PIPE, check=True, timeout=120)
+    print(f"{label}: {time.monotonic() - start:.2f} s", flush=True)
+    row = re.search(r"^// bytes +([\d,]+) +([\d,]+)", run.stdout, re.MULTILINE)
+    return tuple(int(number.replace(",", "")) for number in row.groups())
+
+
+def deep_list(length):
+    sample = "L = " + "Cons(1, " * length + "Nil" + ")" * length
+    _, after = totals("deep list", "enum L { Nil, Cons(u64, L) }", sample)
+    assert after == 16 + 32 * length
+
+
+def many_samples(count):
+    types = "enum E { Move { x: i32, y: i32 }, Dump([u64; 64]) }"
+    samples = "E = Move { x: 1024, y: -768 }\n" * count
+    assert totals("many samples", types, samples) == (520 * count, 16 * count)
+
+
+def wide_enum(width):
+    variants = ", ".join(f"V{n}(u32, [u64; {n % 40 + 2}])" for n in range(width))
+    assert totals("wide enum", f"enum E {{ Small, {variants} }}", "E = Small") == (344, 16)
+
+
+def nested_types(depth):
+    types = "".join(f"struct T{n}(u64, T{n + 1})\n" for n in range(depth))
+    types += f"struct T{depth}(Option<[u64; 9]>)"
+    sample = "T0 = " + "".join(f"T{n}(1, " for n in range(depth)) + f"T{depth}(None)" + ")" * depth
+    assert totals("nested types", types, sample) == (8 * depth + 80, 8 * depth + 8)
+
+
+def tangle(type_count, variant_count):
+    """Enums that hold each other at random, as in a very large syntax tree."""
+    rng = random.Random(1)
+    enums = [[rng.choices(range(type_count), k=rng.randint(1, 3)) for _ in range(variant_count)]
+             for _ in range(type_count)]
+
+    def declaration(number):
+        variants = (f"V{at}({', '.join(f'T{field}' for field in fields)})"
+                    for at, fields in enumerate(enums[number]))
+        return f"enum T{number} {{ Leaf(u64), {', '.join(variants)} }}\n"
+
+    def value(number, depth):
+        if depth > 20 or rng.random() < 0.55:
+            return "Leaf(1)"
+        at = rng.randrange(variant_count)
+        return f"V{at}({', '.join(value(field, depth + 1) for field in enums[number][at])})"
+
+    types = "".join(map(declaration, range(type_count)))
+    roots = rng.choices(range(type_count), k=20_000)
+    samples = "".join(f"T{root} = {value(root, 0)}\n" for root in roots)
+    before, after = totals(f"{type_count} tangled enums", types, samples)
+    assert after < before
+
+
+deep_list(2_000_000)
+many_samples(3_000_000)
+wide_enum(2000)
+nested_types(2000)
+tangle(5, 200)
+tangle(500, 6)
