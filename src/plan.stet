@@ -21,7 +21,7 @@ pub type Plan {
   pub readonly score: Score,
   pub readonly holders: SideTable<NodeId, List<SlotId>>,  // the slots that hold each type
   ranks: SideTable<NodeId, Int>,
-  queue: Heap<(Int, NodeId)> = Heap(),  // the types to visit, by rank; empty between calls
+  queue: Heap<(Int, NodeId)> = Heap(),  // the types to visit, lowest first; empty between calls
   is_queued: SideTable<NodeId, Bool>,
   journal: List<Undo> = [],
 }
@@ -61,13 +61,13 @@ pub fn Plan.flip(edit self, id: SlotId) -> Refusal? {
   if slot.mark.is_pinned { return :pinned }
 
   start = @checkpoint()
-  if @boxes[id] and @workload.schema.is_embedded(id) and not @rank_above(slot.owner, slot.target) {
+  if @boxes[id] and @workload.schema.is_embedded(id) and not @rank_below(slot.target, slot.owner) {
     @roll_back(start)
     return :infinite
   }
 
   @toggle(id)
-  @enqueue(slot.owner)
+  @enqueue_owner(id)
   @lay_out_queued() catch _ {
     @roll_back(start)
     return :oversized
@@ -110,16 +110,17 @@ fn Plan.toggle(edit self, id: SlotId) {
   @score.box_count += step
 }
 
-// Raises `outer` above `inner`, and its enclosing types above it. Returns false if `inner` is one
-// of those, since it would then contain itself.
-fn Plan.rank_above(edit self, outer: NodeId, inner: NodeId) -> Bool {
-  @raise(outer, @ranks[inner] + 1)
-  while not @is_queued[inner] {
+// Lowers `inner` below `outer`, and the types that it contains below it. Returns false if `outer`
+// is one of those, since it would then contain itself. Raising `outer` would be slower, as a type
+// tends to have many more holders than inline parts.
+fn Plan.rank_below(edit self, inner: NodeId, outer: NodeId) -> Bool {
+  schema = @workload.schema
+  @lower(inner, @ranks[outer] - 1)
+  while not @is_queued[outer] {
     node = @dequeue() else return true
-    for at in 0..@holders[node].size {
-      holder = @holders[node][at]
-      if not @boxes[holder] and @workload.schema.is_embedded(holder) {
-        @raise(@workload.schema.slots[holder].owner, @ranks[node] + 1)
+    for slot in schema.nodes[node].slots {
+      if not @boxes[slot] and schema.is_embedded(slot) {
+        @lower(schema.slots[slot].target, @ranks[node] - 1)
       }
     }
   }
@@ -127,9 +128,11 @@ fn Plan.rank_above(edit self, outer: NodeId, inner: NodeId) -> Bool {
   false
 }
 
-fn Plan.raise(edit self, node: NodeId, rank: Int) {
-  if @ranks[node] >= rank { return }
-  @enqueue(node)  // The old ranks are still a valid order, so under those it's visited just once.
+fn Plan.lower(edit self, node: NodeId, rank: Int) {
+  if @ranks[node] <= rank { return }
+
+  // The old ranks are still a valid order, so going down those visits each type just once.
+  @enqueue(node, priority: -@ranks[node])
   @journal.push(:rank(node, @ranks[node]))
   @ranks[node] = rank
 }
@@ -148,15 +151,20 @@ fn Plan.lay_out_queued(edit self) {
       is_boxed = @boxes[holder]
       @score.bytes += @workload.heap_bytes(holder, is_boxed, current)
         - @workload.heap_bytes(holder, is_boxed, previous)
-      if not is_boxed { @enqueue(@workload.schema.slots[holder].owner) }
+      if not is_boxed { @enqueue_owner(holder) }
     }
   }
 }
 
-fn Plan.enqueue(edit self, node: NodeId) {
+fn Plan.enqueue_owner(edit self, slot: SlotId) {
+  owner = @workload.schema.slots[slot].owner
+  @enqueue(owner, priority: @ranks[owner])
+}
+
+fn Plan.enqueue(edit self, node: NodeId, priority: Int) {
   if @is_queued[node] { return }
   @is_queued[node] = true
-  @queue.push((@ranks[node], node), (a, b) => a.0 < b.0)
+  @queue.push((priority, node), (a, b) => a.0 < b.0)
 }
 
 fn Plan.dequeue(edit self) -> NodeId? {
