@@ -8,7 +8,7 @@ import ./schema { NodeId, Schema, SlotId }
 // little, and it keeps the cost of a move from growing with the whole schema.
 const reach = 16
 
-// Afterward, no single slot can be moved in or out to lower the score.
+// Afterward, inlining any one box would be refused, or would take more bytes.
 pub fn improve(edit plan: Plan) {
   loop {
     before = plan.score
@@ -85,9 +85,10 @@ fn trade_for(edit plan: Plan, id: SlotId) {
 
 // Inlines a slot in exchange for boxes on the parts of its value.
 fn trade_away(edit plan: Plan, id: SlotId) {
+  target = plan.workload.schema.slots[id].target
   start = plan.checkpoint()
   for _ in 0..reach {
-    part = cheapest_box(plan, plan.workload.schema.slots[id].target) else break
+    part = cheapest_box(plan, target) else break
     if plan.flip(part) is not none { break }
 
     still_boxed = plan.checkpoint()
@@ -141,12 +142,8 @@ fn size_setting_slots(plan: Plan, id: NodeId) -> [SlotId] {
   if node.shape is :vector { return [] }
   if node.shape is not :choice { return node.slots }
 
-  largest = node.slots.find_max_by(slot => if plan.boxes[slot] {
-    0
-  } else {
-    value_size(plan, slot)
-  }) else panic("an enum has a variant")
-
+  largest = node.slots.find_max_by(slot => (not plan.boxes[slot], value_size(plan, slot)))
+    else panic("an enum has a variant")
   node.slots[largest..largest + 1]
 }
 
