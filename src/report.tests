@@ -1,0 +1,23 @@
+import ./declarations
+import ./helpers { boxed_paths, load, load_world }
+import ./worlds { random_boxes, random_world }
+
+test "the report reads back as the same types with the advised boxes, and needs no more advice" (
+  seed: u32,
+) {
+  world = random_world(seed)
+  if not world.is_finite(Set.of(world.free_paths())) { return }
+
+  workload = load_world(world, random_boxes(world, seed))
+  advised = advice.advise(workload)
+  revised = load_world(world, Set.of(boxed_paths(workload, advised.boxes)))
+  expect declarations.parse(report_text(workload, advised)) == revised.schema
+  expect advice.advise(revised).boxes == advised.boxes
+}
+
+test "a kept box and a type that no sample holds are pointed out" {
+  workload = load("struct A(Option<Box<B>>) struct B(u64)", "A = A(None)")
+  text = report_text(workload, advice.advise(workload))
+  expect text.contains("// A.0.Some  keep box  saves 8 bytes\n")
+  expect text.contains("// B     not sampled")
+}
