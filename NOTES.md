@@ -11,3 +11,13 @@
 3. A box that my types could do without is recommended only if my samples would take more memory without it.
 4. The totals that I'm shown are the exact sizes of my samples, laid out with all padding and allocation overhead.
 5. The revised declarations never take more memory than mine did, and differ from them only in their boxes.
+
+## Other rules
+- A run with no samples is refused. A type that no sample holds loses any box that saves nothing, and the report calls it "not sampled".
+- Between choices that take the same memory, the search prefers fewer hops, and then fewer boxes.
+- If the declared types are infinite, "before" adds only boxes that they can't do without, on rarely used places.
+- A declared box on an inline field, on its variant, or on the item of its `Option` or array is an error in the input.
+- A value may take up to 2^56 bytes, or 2^31 with 4-byte pointers. A type that's larger as declared is reported and not repaired, and a box that keeps a type within that size isn't optional.
+- An array of length 0 still contains its item type, so it can be part of a cycle. A box of a value of size 0 still takes a block.
+- An enum needs at least one variant, `Box<Box<T>>` is refused, and one field's type may nest 256 deep.
+- The revised declarations don't keep the comments or the spacing of the input.
