@@ -1,5 +1,5 @@
 import ./helpers { boxed_paths, load, load_world }
-import ./worlds { random_boxes, random_world }
+import ./worlds { Style, random_boxes, random_world }
 
 test "each kind of reason is given" {
   expect advise(load("struct S(Option<S>)", "S = S(None)")).reasons.values() == [:breaks_cycle]
@@ -9,7 +9,7 @@ test "each kind of reason is given" {
 }
 
 test "the model agrees with the totals, and with the reason for every box" (seed: u32) {
-  world = random_world(seed)
+  world = random_world(seed, each(Style.all))
   declared = random_boxes(world, seed)
   workload = load_world(world, declared)
   free = Set.of(world.free_paths())

@@ -1,5 +1,6 @@
 import ./helpers { load, load_world }
-import ./worlds { random_boxes, random_world }
+import ./model { Primitive }
+import ./worlds { Style, random_boxes, random_world }
 
 fn as_declared(workload: Workload) -> Measurement {
   workload.measure(workload.schema.declared_boxes())
@@ -17,6 +18,19 @@ test "types have C's sizes" {
   expect first_size("struct S(Option<Box<S>>)") == 8
   expect first_size("struct S(Vec<S>)") == 24
   expect first_size("struct S(u8, [u64; 0])") == 8
+}
+
+test "every primitive has its size, on either machine" {
+  primitive = each(Primitive.all)
+  pointer_size = each(4, 8)
+  size = primitive.size else pointer_size
+  workload = load("struct S(u8, {primitive.name})", machine: Machine { pointer_size })
+  expect as_declared(workload).layouts.items[0] == Layout { size: 2 * size, alignment: size }
+}
+
+test "an enum's tag grows with its variants" {
+  (count, size) = each((256, 1), (257, 2), (65_536, 2), (65_537, 4))
+  expect first_size("enum E \{ {List.filled_by(count, at => "V{at}").join(", ")} }") == size
 }
 
 test "a type that holds itself, or outgrows the address space, has no size" {
@@ -44,7 +58,7 @@ test "a total may be too large for 64 bits" {
 }
 
 test "the totals are those of the samples, laid out one value at a time" (seed: u32) {
-  world = random_world(seed)
+  world = random_world(seed, each(Style.all))
   boxed = random_boxes(world, seed)
   workload = load_world(world, boxed)
   if world.is_finite(boxed) {

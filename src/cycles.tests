@@ -1,6 +1,6 @@
 import ./declarations
 import ./helpers { boxed_paths, load, load_world }
-import ./worlds { random_boxes, random_world }
+import ./worlds { Style, random_boxes, random_world }
 
 fn impossible(types: Str) -> List<Text> {
   schema = declarations.parse(types)
@@ -34,7 +34,7 @@ test "declared boxes and inline marks are left alone" {
 }
 
 test "the types come out finite, unless no boxes that respect the marks could do that" (seed: u32) {
-  world = random_world(seed)
+  world = random_world(seed, each(Style.all))
   declared = random_boxes(world, seed)
   workload = load_world(world, declared)
   is_possible = world.is_finite(Set.of(world.free_paths()))

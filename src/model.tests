@@ -1,8 +1,28 @@
 // A slow, plain model of the layout rules, which keeps every value as a tree and pads a byte at a
 // time. It shares no code with the program. A choice of boxes is a set of paths.
 
+// A size of none is a pointer's. Each example is a value that a narrower type couldn't hold.
+pub table Primitive | size: Int? | example: Str {
+  bool              | 1          | "true"
+  char              | 4          | "'😀'"
+  u8                | 1          | "255"
+  u16               | 2          | "65535"
+  u32               | 4          | "4294967295"
+  u64               | 8          | "18446744073709551615"
+  u128              | 16         | "340282366920938463463374607431768211455"
+  usize             | none       | "4294967295"
+  i8                | 1          | "-128"
+  i16               | 2          | "-32768"
+  i32               | 4          | "-2147483648"
+  i64               | 8          | "-9223372036854775808"
+  i128              | 16         | "-170141183460469231731687303715884105728"
+  isize             | none       | "-2147483648"
+  f32               | 4          | "-1.5e38"
+  f64               | 8          | "-1.5e308"
+}
+
 pub type Kind =
-  | integer(size: Int)
+  | primitive(Primitive)
   | string
   | named(Int)
   | record
@@ -85,17 +105,26 @@ fn c_union(members: [(Int, Int)]) -> (Int, Int) {
   (pad(members.map(member => member.0).max() else 0, strictest), strictest)
 }
 
+fn c_tag(variant_count: Int) -> (Int, Int) {
+  var size = 1
+  while 1 << (8 * size) < variant_count { size *= 2 }
+  (size, size)
+}
+
 fn World.stored(self, of: Type, boxed: Set<Text>) -> (Int, Int) {
   if boxed.has(of.path) { (@pointer_size, @pointer_size) } else { @layout(of, boxed) }
 }
 
 fn World.layout(self, of: Type, boxed: Set<Text>) -> (Int, Int) {
   match of.kind {
-    :integer(size) => (size, size)
+    :primitive(primitive) => {
+      size = primitive.size else @pointer_size
+      (size, size)
+    }
     :string | :vector => (3 * @pointer_size, @pointer_size)
     :named(number) => @layout(@types[number], boxed)
     :record | :tuple => c_struct(of.parts.map(part => @stored(part, boxed)))
-    :choice => c_struct([(1, 1), c_union(of.parts.map(part => @stored(part, boxed)))])
+    :choice => c_struct([c_tag(of.parts.size), c_union(of.parts.map(part => @stored(part, boxed)))])
     :option if boxed.has(of.parts[0].path) => (@pointer_size, @pointer_size)
     :option => c_struct([(1, 1), @layout(of.parts[0], boxed)])
     :array(length) => {

@@ -1,7 +1,7 @@
 import random
 import ./costs { SizeError }
 import ./helpers { load, load_world }
-import ./worlds { random_world }
+import ./worlds { Style, random_world }
 
 fn flip_first(types: Str) -> Refusal? {
   workload = load(types)
@@ -27,7 +27,7 @@ test "a move is refused if it breaks a mark or leaves a type without a size" {
 }
 
 test "after any moves and rollbacks, a plan agrees with one made from scratch" (seed: u32) {
-  world = random_world(seed)
+  world = random_world(seed, each(Style.all))
   all_boxed = Set.of(world.free_paths())
   workload = load_world(world, all_boxed)
   schema = workload.schema

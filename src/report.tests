@@ -1,11 +1,11 @@
 import ./declarations
 import ./helpers { boxed_paths, load, load_world }
-import ./worlds { random_boxes, random_world }
+import ./worlds { Style, random_boxes, random_world }
 
 test "the report reads back as the same types with the advised boxes, and needs no more advice" (
   seed: u32,
 ) {
-  world = random_world(seed)
+  world = random_world(seed, each(Style.all))
   if not world.is_finite(Set.of(world.free_paths())) { return }
 
   workload = load_world(world, random_boxes(world, seed))

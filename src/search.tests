@@ -93,7 +93,7 @@ test "the search nearly always finds the least memory that any boxes could give"
   set_time_limit(120s)
   var tried = 0, percents_over = List<i128>()
   for seed in 0..1000 {
-    world = random_world(seed)
+    world = random_world(seed, :plain)
     free = Set.of(world.free_paths())
     if not 4 <= free.size <= 14 or not world.is_finite(free) { continue }
 

@@ -1,12 +1,18 @@
 // Makes up types and samples for the model, and writes them out as the program's input.
 import random { Rng }
-import ./model { Kind, Sample, Type, Value, World }
+import ./model { Kind, Primitive, Sample, Type, Value, World }
 
-type Maker { rng: Rng, type_count: Int, inline_chance: F64 }
+pub type Style =
+  | plain   // has only unsigned integers, and few enough places to try every choice of boxes
+  | varied  // has every primitive, and strings with escapes
+  | wide    // is varied, and its first type is an enum that may just outgrow a one-byte tag
 
-pub fn random_world(seed: Int) -> World {
+type Maker { rng: Rng, style: Style, type_count: Int, inline_chance: F64 }
+
+pub fn random_world(seed: Int, style: Style) -> World {
   var rng = random.new(seed)
   var maker = Maker {
+    style,
     type_count: 1 + rng.below(4),
     inline_chance: [0.0, 0.1, 0.4][rng.below(3)],
     rng: random.stream(seed, 1),
@@ -17,7 +23,7 @@ pub fn random_world(seed: Int) -> World {
   var samples = List<Sample>()
   for _ in 0..rng.below(40) {
     type_number = skewed(edit rng, types.size)
-    value = random_value(edit rng, types, types[type_number], depth: 0) else continue
+    value = random_value(edit rng, style, types, types[type_number], depth: 0) else continue
     samples.push(Sample { type_number, value })
   }
 
@@ -43,9 +49,26 @@ fn skewed(edit rng: Rng, count: Int) -> Int {
 }
 
 fn Maker.declaration(edit self, name: Str) -> Type {
+  if @style is :wide and name == "T0" { return @wide_enum(name) }
   if @rng.chance(0.4) { return @fields(name, name) }
   parts = List.filled_by(1 + @rng.below(4), at => {
     Type { ..@fields("V{at}", "{name}.V{at}"), is_inline: @rng.chance(@inline_chance) }
+  })
+
+  Type { name, path: name, kind: :choice, parts }
+}
+
+// The tag's size only shows beside small fields, so nearly all of the variants have one at most.
+fn Maker.wide_enum(edit self, name: Str) -> Type {
+  parts = List.filled_by(255 + @rng.below(4), at => {
+    if @rng.chance(0.003) { return @fields("V{at}", "{name}.V{at}") }
+    byte = Type { name: "0", path: "{name}.V{at}.0", kind: :primitive(:u8) }
+    Type {
+      name: "V{at}",
+      path: "{name}.V{at}",
+      kind: :tuple,
+      parts: if at == 0 { [byte] } else { [] },
+    }
   })
 
   Type { name, path: name, kind: :choice, parts }
@@ -63,7 +86,7 @@ fn Maker.fields(edit self, name: Str, path: Str) -> Type {
 
 fn Maker.field_type(edit self, path: Str) -> Type {
   kind: Kind = match @rng.below(if path.size < 16 { 12 } else { 8 }) {
-    0..=3 => :integer(1 << @rng.below(5))
+    0..=3 => :primitive(@primitive())
     4 => :string
     5..=7 => :named(@rng.below(@type_count))
     8 | 9 => :option
@@ -80,14 +103,29 @@ fn Maker.field_type(edit self, path: Str) -> Type {
   Type { name: "", path, kind, parts }
 }
 
-// Gives up if the value gets too deep, since some types have no finite values.
-fn random_value(edit rng: Rng, types: [Type], of: Type, depth: Int) -> Value? {
-  if depth > 14 { return none }
-  if of.kind is :named(number) {
-    return random_value(edit rng, types, types[number], depth + 1)
+fn Maker.primitive(edit self) -> Primitive {
+  if @style is :plain {
+    return [Primitive.u8, :u16, :u32, :u64, :u128][@rng.below(5)]
   }
 
-  if of.kind is :string { return Value { text: "é".repeat(rng.below(20)) } }
+  Primitive.all[@rng.below(Primitive.all.size)]
+}
+
+fn random_text(edit rng: Rng, style: Style) -> Text {
+  length = rng.below(20)
+  if style is :plain { return "é".repeat(length) }
+  pieces: List<Text> = ["a", " ", "//", "é", "€", "😀", "\"", "\\", "\n", "\u{200b}"]
+  List.filled_by(length, _ => pieces[rng.below(pieces.size)]).join("")
+}
+
+// Gives up if the value gets too deep, since some types have no finite values.
+fn random_value(edit rng: Rng, style: Style, types: [Type], of: Type, depth: Int) -> Value? {
+  if depth > 14 { return none }
+  if of.kind is :named(number) {
+    return random_value(edit rng, style, types, types[number], depth + 1)
+  }
+
+  if of.kind is :string { return Value { text: random_text(edit rng, style) } }
 
   var value = Value {
     variant: if of.kind is :choice { skewed(edit rng, of.parts.size) } else { 0 },
@@ -103,7 +141,7 @@ fn random_value(edit rng: Rng, types: [Type], of: Type, depth: Int) -> Value? {
 
   for at in 0..count {
     part = of.parts[if of.kind is :record | :tuple { at } else { value.variant }]
-    value.parts.push(try random_value(edit rng, types, part, depth + 1))
+    value.parts.push(try random_value(edit rng, style, types, part, depth + 1))
   }
 
   value
@@ -120,7 +158,7 @@ fn declaration_text(declared: Type, boxed: Set<Text>) -> Text {
 fn type_text(of: Type, boxed: Set<Text>) -> Text {
   parts = of.parts.map(part => part_text(of.kind, part, boxed)).join(", ")
   match of.kind {
-    :integer(size) => "u{8 * size}"
+    :primitive(primitive) => primitive.name
     :string => "String"
     :named(number) => "T{number}"
     :record | :choice => "{of.name} \{ {parts} }"
@@ -162,8 +200,8 @@ fn value_text(world: World, of: Type, value: Value) -> Text {
     .join(", ")
 
   match of.kind {
-    :integer(_) => "7"
-    :string => "\"{value.text}\""
+    :primitive(primitive) => primitive.example
+    :string => "\"{escaped(value.text)}\""
     :named(_) | :choice => parts
     :record | :tuple if parts == "" => of.name
     :record => "{of.name} \{ {parts} }"
@@ -171,4 +209,8 @@ fn value_text(world: World, of: Type, value: Value) -> Text {
     :option => if parts == "" { "None" } else { "Some({parts})" }
     :array(_) | :vector => "[{parts}]"
   }
+}
+
+fn escaped(text: Str) -> Text {
+  text.replace(`\`, `\\`).replace(`"`, `\"`).replace("\n", `\n`).replace("\u{200b}", `\u{200b}`)
 }
