@@ -44,4 +44,10 @@ test "the types come out finite, unless no boxes that respect the marks could do
   boxed = Set.of(boxed_paths(workload, break_cycles(workload).boxes))
   expect world.is_finite(boxed) and Set.of(world.free_paths()).has_all(boxed)
   expect (boxed == declared) == world.is_finite(declared)
+
+  // These are the boxes of the report's "before", which a needless one would distort.
+  expect boxed.has_all(declared)
+  for path in boxed.difference(declared) {
+    expect not world.is_finite(boxed.difference(Set.of([path])))
+  }
 }

@@ -1,6 +1,11 @@
 // These tests run the real main on a simulated machine.
 import tasks
 import server/scenarios { CommandResult, run_command, start_command, write_file }
+import ./cycles
+import ./helpers { boxed_paths, load_world }
+import ./model { World }
+import ./model_report
+import ./worlds { Style, random_boxes, random_world }
 
 const types = """
   struct Log \{ event: Event, level: Box<u8>, next: Option<Log> }
@@ -59,6 +64,33 @@ test "prints the revised declarations and the comparison" with scenarios {
     expect run_command("types values") == CommandResult { stdout: expected }
     expect run_command("types", input: values) == CommandResult { stdout: expected }
     expect run_command("types values values").stdout.contains("1,248    672")
+  })
+}
+
+fn run_on(world: World, declared: Set<Text>) -> CommandResult {
+  write_file("world", worlds.types_text(world, declared))
+  machine = "--pointer-size {world.pointer_size} --header {world.header}"
+    + " --granule {world.granule} --min-block {world.min_block}"
+  run_command("world {machine}", input: worlds.samples_text(world))
+}
+
+fn comments(output: Str) -> List<Text> {
+  output.lines().filter_map(line => (try line.strip_prefix("// ")).words().list().join(" "))
+}
+
+test "every number that's printed is the model's, for the declarations that are printed" (seed: u32)
+    with scenarios {
+  world = random_world(seed, each(Style.all))
+  if world.samples.is_empty() or not world.is_finite(Set.of(world.free_paths())) { return }
+  declared = random_boxes(world, seed)
+  workload = load_world(world, declared)
+  baseline = Set.of(boxed_paths(workload, cycles.break_cycles(workload).boxes))
+
+  with_tool(() => {
+    outcome = run_on(world, declared)
+    expect outcome.exit_code == 0 and outcome.stderr == ""
+    advised = Set.of(boxed_paths(workload, declarations.parse(outcome.stdout).declared_boxes()))
+    expect comments(outcome.stdout) == model_report.comments(world, declared, baseline, advised)
   })
 }
 

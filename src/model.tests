@@ -134,6 +134,25 @@ fn World.layout(self, of: Type, boxed: Set<Text>) -> (Int, Int) {
   }
 }
 
+pub fn World.size_of(self, declared: Type, boxed: Set<Text>) -> Int { @layout(declared, boxed).0 }
+
+// How many values of a declared type the samples have, at any depth.
+pub fn World.value_count(self, declared: Type) -> Int {
+  @samples.sum(sample => @count_within(@types[sample.type_number], sample.value, declared.path))
+}
+
+fn World.count_within(self, of: Type, value: Value, path: Str) -> Int {
+  if of.kind is :named(number) { return @count_within(@types[number], value, path) }
+  var count = if of.path == path { 1 } else { 0 }
+  for at, part in value.parts { count += @count_within(of.part_type(value, at), part, path) }
+  count
+}
+
+// The type of a value's part.
+pub fn Type.part_type(self, value: Value, at: Int) -> read Type {
+  @parts[if @kind is :record | :tuple { at } else { value.variant }]
+}
+
 pub fn World.usage(self, boxed: Set<Text>) -> Usage {
   var usage = Usage { bytes: 0, hops: 0 }
   for sample in @samples {
@@ -152,14 +171,7 @@ fn World.walk(self, of: Type, value: Value, boxed: Set<Text>, edit usage: Usage)
     @allocate(value.parts.size * @stored(of.parts[0], boxed).0, edit usage)
   }
 
-  for at, part in value.parts {
-    @walk(
-      of.parts[if of.kind is :record | :tuple { at } else { value.variant }],
-      part,
-      boxed,
-      edit usage,
-    )
-  }
+  for at, part in value.parts { @walk(of.part_type(value, at), part, boxed, edit usage) }
 }
 
 fn World.allocate(self, size: Int, edit usage: Usage) {

@@ -140,7 +140,7 @@ fn random_value(edit rng: Rng, style: Style, types: [Type], of: Type, depth: Int
   }
 
   for at in 0..count {
-    part = of.parts[if of.kind is :record | :tuple { at } else { value.variant }]
+    part = of.part_type(value, at)
     value.parts.push(try random_value(edit rng, style, types, part, depth + 1))
   }
 
@@ -193,7 +193,7 @@ fn value_text(world: World, of: Type, value: Value) -> Text {
 
   parts = List
     .filled_by(value.parts.size, at => {
-      part = of.parts[if of.kind is :record | :tuple { at } else { value.variant }]
+      part = of.part_type(value, at)
       text = value_text(world, part, value.parts[at])
       if of.kind is :record { "{part.name}: {text}" } else { text }
     })
