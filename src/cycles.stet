@@ -1,7 +1,7 @@
 // Gives recursive types a finite size, or says why that can't be done.
 import ./costs { Workload }
 import ./plan { Plan }
-import ./schema { Boxes, Schema, SlotId }
+import ./schema { Boxes, Schema, Slot, SlotId }
 
 // Returns the `inline` marks that lie on a cycle with nowhere to put a box. Marks whose cycles
 // share a type are grouped together.
@@ -12,13 +12,12 @@ pub fn impossible_marks(schema: Schema) -> List<List<SlotId>> {
 
 // Adds to the declared boxes only those that the types need. No mark may be impossible.
 //
-// It boxes every slot on a cycle, and then inlines all that it can, busiest first, so that the
+// It boxes the slots on each cycle, and then inlines all that it can, busiest first, so that the
 // boxes that remain are on the rarely used slots.
 pub fn break_cycles(workload: Workload) -> Plan {
   schema = workload.schema
   var boxes = schema.declared_boxes()
-  added = cyclic_slots(schema, boxes).flat_map(group => group.filter(id => schema.is_boxable(id)))
-  for id in added { boxes[id] = true }
+  added = box_cycles(schema, edit boxes)
 
   var plan = Plan.new(workload, boxes)
   for id in added.sorted_by(each_id => -workload.census.values[each_id]) {
@@ -27,6 +26,47 @@ pub fn break_cycles(workload: Workload) -> Plan {
   }
 
   plan
+}
+
+// Boxes the slots on every cycle, in the way that leaves the types smallest, and returns them.
+//
+// That's all of them, unless a cycle passes through an array of length 0. A value on it may then be
+// empty, and a pointer in its place could push a type out of the address space. So such a value is
+// only boxed if a cycle is left, and never once for each item of an array.
+fn box_cycles(schema: Schema, edit boxes: Boxes) -> List<SlotId> {
+  takes_room = nonempty_types(schema, boxes)
+  harmless = box_cyclic_slots(schema, edit boxes, slot => {
+    takes_room[Int(slot.target)] or schema.nodes[slot.owner].shape is :option | :array(0)
+  })
+
+  harmless
+    + box_cyclic_slots(schema, edit boxes, slot => schema.nodes[slot.owner].shape is not :array(_))
+}
+
+fn box_cyclic_slots(
+  schema: Schema,
+  edit boxes: Boxes,
+  should_box: fn(Slot) -> Bool,
+) -> List<SlotId> {
+  cyclic = cyclic_slots(schema, boxes).flat_map(group => group)
+  chosen = cyclic.filter(id => schema.is_boxable(id) and should_box(schema.slots[id]))
+  for id in chosen { boxes[id] = true }
+  chosen
+}
+
+// Says of each type whether it takes any bytes, or would once its cycles were broken.
+fn nonempty_types(schema: Schema, boxes: Boxes) -> List<Bool> {
+  parts =
+    schema.containment(boxes).filter_edges((outer, _) => schema.nodes[outer].shape is not :array(0))
+  cycles = parts.cycles()
+  has_own_bytes = List.filled_by(schema.nodes.size, at => match schema.nodes[at].shape {
+    :array(0) => false
+    :record | :tuple | :array(_) =>
+      cycles[at] is not none or schema.nodes[at].slots.any(id => boxes[id])
+    :scalar(_) | :string | :choice | :option | :vector => true
+  })
+
+  parts.ancestors(has_own_bytes)
 }
 
 // The inline slots that are on a cycle, grouped by strongly connected component.

@@ -28,6 +28,17 @@ test "a cycle is broken once, at its rarest slot" {
   expect boxes_for(types, "B = B(Some(A(None)))") == ["A.0.Some"]
 }
 
+test "a cycle through an empty array gets no box that makes a type too large" {
+  most = 1 << 56
+  expect boxes_for("struct A([[A; 0]; {most}])") == ["A.0[][]"]
+  expect boxes_for("struct A([Option<A>; 0]) struct B([A; {most}])") == ["A.0[].Some"]
+  expect boxes_for("struct A(inline [B; 0]) struct B([A; {most}])") == ["B.0"]
+  expect boxes_for("struct A(inline [B; 0]) struct B([A; 0]) struct C([B; {most}])") == ["B.0[]"]
+
+  // Here a box on the cycle is also what keeps the huge array within the limit.
+  expect boxes_for("struct A([B; 0], u128, u128) struct B([A; {most / 8}])") == ["B.0[]"]
+}
+
 test "declared boxes and inline marks are left alone" {
   expect boxes_for("struct A(Box<B>, Box<u8>) struct B(A)") == ["A.0", "A.1"]
   expect boxes_for("struct A(B) struct B(inline A)") == ["A.0"]
