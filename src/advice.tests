@@ -1,4 +1,6 @@
-import ./helpers { boxed_paths, load, load_world }
+import ./costs { SizeError }
+import ./helpers { baseline, boxed_paths, load, load_world }
+import ./layout { Machine }
 import ./worlds { Style, random_boxes, random_world }
 
 test "each kind of reason is given" {
@@ -6,6 +8,14 @@ test "each kind of reason is given" {
   expect advise(load("struct S(Option<u64>)", "S = S(None)")).reasons.values() == [:saves(8)]
   huge = "struct S(Box<T>) struct T(inline [u8; 999999999]) struct U(inline [S; 999999999])"
   expect advise(load(huge)).reasons.values() == [:limits_size]
+}
+
+test "a box is only kept for the size limit if inlining it would pass that limit" {
+  (pointer_size, limit) = each((4, 1 << 31), (8, 1 << 56))
+  length = each(limit - 8, limit - 7)
+  types = "struct S(inline u64, Box<[u8; {length}]>)"
+  reasons = advise(load(types, machine: Machine { pointer_size })).reasons.values()
+  if 8 + length <= limit { expect reasons.is_empty() } else { expect reasons == [:limits_size] }
 }
 
 test "the model agrees with the totals, and with the reason for every box" (seed: u32) {
@@ -18,9 +28,14 @@ test "the model agrees with the totals, and with the reason for every box" (seed
     return
   }
 
+  if baseline(workload) is none {
+    expect advise(workload) fails SizeError.oversized(_)
+    return
+  }
+
   advice = advise(workload)
   boxed = Set.of(boxed_paths(workload, advice.boxes))
-  expect world.is_finite(boxed) and free.has_all(boxed)
+  expect world.has_sizes(boxed) and free.has_all(boxed)
 
   usage = world.usage(boxed)
   expect advice.after.bytes == usage.bytes and advice.after.hops == usage.hops
@@ -30,8 +45,10 @@ test "the model agrees with the totals, and with the reason for every box" (seed
   expect advice.reasons.size == boxed.size
   for id, reason in advice.reasons {
     without = boxed.difference(Set.of([workload.schema.slots[id].path]))
-    if world.is_finite(without) {
+    if world.has_sizes(without) {
       expect reason is :saves(bytes) and bytes == world.usage(without).bytes - usage.bytes
+    } else if world.is_finite(without) {
+      expect reason is :limits_size
     } else {
       expect reason is :breaks_cycle
     }

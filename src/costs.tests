@@ -41,6 +41,25 @@ test "a type that holds itself, or outgrows the address space, has no size" {
   })) fails SizeError.oversized(_)
 }
 
+test "a value may be exactly as large as the limit, and its tag and padding count" {
+  (pointer_size, limit) = each((4, 1 << 31), (8, 1 << 56))
+  (types, fits) = each(
+    ("struct S([u8; {limit}])", true),
+    ("struct S([u8; {limit}], u8)", false),
+    ("struct S(Option<[u8; {limit - 1}]>)", true),
+    ("struct S(Option<[u8; {limit}]>)", false),
+    ("struct S(u8, u16, [u8; {limit - 4}])", true),
+    ("struct S(u8, u16, [u8; {limit - 3}])", false),
+    ("struct S(Box<[u16; {limit / 2 + 1}]>)", false),
+  )
+  workload = load(types, machine: Machine { pointer_size })
+  if fits {
+    expect as_declared(workload).layouts.items[0].size == limit
+  } else {
+    expect as_declared(workload) fails SizeError.oversized(_)
+  }
+}
+
 test "a total has each root, box and buffer" {
   measured = as_declared(
     load(
@@ -61,10 +80,14 @@ test "the totals are those of the samples, laid out one value at a time" (seed: 
   world = random_world(seed, each(Style.all))
   boxed = random_boxes(world, seed)
   workload = load_world(world, boxed)
-  if world.is_finite(boxed) {
+  if world.has_sizes(boxed) {
     measured = as_declared(workload)
     usage = world.usage(boxed)
     expect measured.bytes == usage.bytes and measured.hops == usage.hops
+  } else if world.is_finite(boxed) {
+    expect as_declared(workload) fails SizeError.oversized(id) and world.places().any(place => {
+      place.path == workload.schema.describe(id) and not world.fits(place, boxed)
+    })
   } else {
     expect as_declared(workload) fails SizeError.infinite
   }

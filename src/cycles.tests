@@ -1,5 +1,6 @@
 import ./declarations
 import ./helpers { boxed_paths, load, load_world }
+import ./model { World }
 import ./worlds { Style, random_boxes, random_world }
 
 fn impossible(types: Str) -> List<Text> {
@@ -44,6 +45,24 @@ test "declared boxes and inline marks are left alone" {
   expect boxes_for("struct A(B) struct B(inline A)") == ["A.0"]
 }
 
+// Whether no boxes on the cycles, if there are any, would let every type fit. It tries each choice
+// of up to 10 of those places, with the rest boxed.
+fn is_too_large(world: World, declared: Set<Text>) -> Bool {
+  free = world.free_paths()
+  cyclic =
+    world.places().filter(place => free.has(place.path) and world.is_on_cycle(place, declared))
+  for subset in 0..1 << min(cyclic.size, 10) {
+    var boxed = declared
+    for at, place in cyclic {
+      if at >= 10 or (subset >> at) % 2 == 0 { boxed.add(place.path) }
+    }
+
+    if world.has_sizes(boxed) { return false }
+  }
+
+  true
+}
+
 test "the types come out finite, unless no boxes that respect the marks could do that" (seed: u32) {
   world = random_world(seed, each(Style.all))
   declared = random_boxes(world, seed)
@@ -52,13 +71,18 @@ test "the types come out finite, unless no boxes that respect the marks could do
   expect impossible_marks(workload.schema).is_empty() == is_possible
   if not is_possible { return }
 
-  boxed = Set.of(boxed_paths(workload, break_cycles(workload).boxes))
-  expect world.is_finite(boxed) and Set.of(world.free_paths()).has_all(boxed)
+  plan = break_cycles(workload) catch e {
+    expect e is :oversized(_) and is_too_large(world, declared)
+    return
+  }
+
+  boxed = Set.of(boxed_paths(workload, plan.boxes))
+  expect world.has_sizes(boxed) and Set.of(world.free_paths()).has_all(boxed)
   expect (boxed == declared) == world.is_finite(declared)
 
   // These are the boxes of the report's "before", which a needless one would distort.
   expect boxed.has_all(declared)
   for path in boxed.difference(declared) {
-    expect not world.is_finite(boxed.difference(Set.of([path])))
+    expect not world.has_sizes(boxed.difference(Set.of([path])))
   }
 }

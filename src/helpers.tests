@@ -1,4 +1,5 @@
 import ./costs { Workload }
+import ./cycles
 import ./declarations
 import ./layout { Machine }
 import ./model { World }
@@ -32,4 +33,11 @@ pub fn boxed_paths(workload: Workload, boxes: Boxes) -> List<Text> {
   }
 
   paths
+}
+
+// The boxes of the report's "before", or none if a type is too large. No mark may be impossible.
+// cycles.tests compares both answers with the model.
+pub fn baseline(workload: Workload) -> Set<Text>? {
+  plan = cycles.break_cycles(workload) catch _ { return none }
+  Set.of(boxed_paths(workload, plan.boxes))
 }

@@ -1,8 +1,7 @@
 // These tests run the real main on a simulated machine.
 import tasks
 import server/scenarios { CommandResult, run_command, start_command, write_file }
-import ./cycles
-import ./helpers { boxed_paths, load_world }
+import ./helpers { baseline, boxed_paths, load_world }
 import ./model { World }
 import ./model_report
 import ./worlds { Style, random_boxes, random_world }
@@ -84,13 +83,13 @@ test "every number that's printed is the model's, for the declarations that are 
   if world.samples.is_empty() or not world.is_finite(Set.of(world.free_paths())) { return }
   declared = random_boxes(world, seed)
   workload = load_world(world, declared)
-  baseline = Set.of(boxed_paths(workload, cycles.break_cycles(workload).boxes))
+  before = baseline(workload) else return
 
   with_tool(() => {
     outcome = run_on(world, declared)
     expect outcome.exit_code == 0 and outcome.stderr == ""
     advised = Set.of(boxed_paths(workload, declarations.parse(outcome.stdout).declared_boxes()))
-    expect comments(outcome.stdout) == model_report.comments(world, declared, baseline, advised)
+    expect comments(outcome.stdout) == model_report.comments(world, declared, before, advised)
   })
 }
 

@@ -43,7 +43,8 @@ pub data Type {
 
 pub data Value { variant: Int = 0, text: Text = "", parts: List<Value> = [] }
 pub data Sample { type_number: Int, value: Value }
-pub data Usage { bytes: Int, hops: Int }
+pub data Usage { bytes: i128, hops: Int }
+pub data TooLarge {}
 
 pub data World {
   types: List<Type>,
@@ -64,6 +65,36 @@ fn World.ends_within(self, of: Type, names_left: Int, boxed: Set<Text>) -> Bool 
     :vector => true
     :named(number) => names_left > 0 and @ends_within(@types[number], names_left - 1, boxed)
     else => of.parts.all(part => @ends_within(part, names_left, boxed))
+  }
+}
+
+// Whether every type that's written anywhere is finite, and fits the address space.
+pub fn World.has_sizes(self, boxed: Set<Text>) -> Bool {
+  @is_finite(boxed) and @places().all(place => @fits(place, boxed))
+}
+
+pub fn World.fits(self, of: Type, boxed: Set<Text>) -> Bool {
+  _ = @layout(of, boxed) catch _ { return false }
+  true
+}
+
+// Every declaration, variant, field and item.
+pub fn World.places(self) -> List<Type> { @types.flat_map(declared => with_parts(declared)) }
+
+fn with_parts(of: Type) -> List<Type> { of.parts.flat_map(part => with_parts(part)) + [of] }
+
+// Whether a place holds a value that has that same place in its bytes.
+pub fn World.is_on_cycle(self, place: Type, boxed: Set<Text>) -> Bool {
+  not boxed.has(place.path) and @holds(place, place.path, @types.size, boxed)
+}
+
+fn World.holds(self, of: Type, path: Str, names_left: Int, boxed: Set<Text>) -> Bool {
+  match of.kind {
+    :vector => false
+    :named(number) => names_left > 0 and @holds(@types[number], path, names_left - 1, boxed)
+    else => of.parts.any(part => {
+      part.path == path or (not boxed.has(part.path) and @holds(part, path, names_left, boxed))
+    })
   }
 }
 
@@ -116,6 +147,12 @@ fn World.stored(self, of: Type, boxed: Set<Text>) -> (Int, Int) {
 }
 
 fn World.layout(self, of: Type, boxed: Set<Text>) -> (Int, Int) {
+  (size, alignment) = @unlimited_layout(of, boxed)
+  if size > if @pointer_size == 4 { 1 << 31 } else { 1 << 56 } { fail TooLarge {} }
+  (size, alignment)
+}
+
+fn World.unlimited_layout(self, of: Type, boxed: Set<Text>) -> (Int, Int) {
   match of.kind {
     :primitive(primitive) => {
       size = primitive.size else @pointer_size
@@ -129,7 +166,7 @@ fn World.layout(self, of: Type, boxed: Set<Text>) -> (Int, Int) {
     :option => c_struct([(1, 1), @layout(of.parts[0], boxed)])
     :array(length) => {
       (size, alignment) = @stored(of.parts[0], boxed)
-      (size * length, alignment)
+      (size.checked_mul(length) else fail TooLarge {}, alignment)
     }
   }
 }

@@ -31,6 +31,7 @@ fn moves(world: World, declared: Set<Text>, advised: Set<Text>) -> List<Text> {
 fn reason(world: World, advised: Set<Text>, path: Str) -> Text {
   without = advised.difference(Set.of([path]))
   if not world.is_finite(without) { return "breaks a cycle" }
+  if not world.has_sizes(without) { return "keeps a type within the address space" }
   saving = world.usage(without).bytes - world.usage(advised).bytes
   expect saving > 0
   "saves {number(saving)} {if saving == 1 { "byte" } else { "bytes" }}"

@@ -31,7 +31,7 @@ test "after any moves and rollbacks, a plan agrees with one made from scratch" (
   all_boxed = Set.of(world.free_paths())
   workload = load_world(world, all_boxed)
   schema = workload.schema
-  if schema.slots.is_empty() or not world.is_finite(all_boxed) { return }
+  if schema.slots.is_empty() or not world.has_sizes(all_boxed) { return }
 
   var rng = random.new(seed), plan = Plan.new(workload, workload.schema.declared_boxes())
   var saved = plan.checkpoint(), saved_boxes = plan.boxes
@@ -39,10 +39,11 @@ test "after any moves and rollbacks, a plan agrees with one made from scratch" (
     id = SlotId.at(schema.slots, rng.below(schema.slots.size))
     var wanted = copy plan.boxes
     wanted[id] = not wanted[id]
-    if plan.flip(id) is none {
-      expect plan.boxes == wanted
-    } else if all_boxed.has(schema.slots[id].path) {
-      expect workload.measure(wanted) fails SizeError.infinite
+    match plan.flip(id) {
+      none => expect plan.boxes == wanted
+      some(:pinned) => expect not all_boxed.has(schema.slots[id].path)
+      some(:infinite) => expect workload.measure(wanted) fails SizeError.infinite
+      some(:oversized) => expect workload.measure(wanted) fails SizeError.oversized(_)
     }
 
     if rng.chance(0.2) {

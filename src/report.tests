@@ -1,5 +1,5 @@
 import ./declarations
-import ./helpers { boxed_paths, load, load_world }
+import ./helpers { baseline, boxed_paths, load, load_world }
 import ./worlds { Style, random_boxes, random_world }
 
 test "the report reads back as the same types with the advised boxes, and needs no more advice" (
@@ -9,6 +9,7 @@ test "the report reads back as the same types with the advised boxes, and needs 
   if not world.is_finite(Set.of(world.free_paths())) { return }
 
   workload = load_world(world, random_boxes(world, seed))
+  if baseline(workload) is none { return }
   advised = advice.advise(workload)
   revised = load_world(world, Set.of(boxed_paths(workload, advised.boxes)))
   expect declarations.parse(report_text(workload, advised)) == revised.schema

@@ -3,9 +3,13 @@ import random { Rng }
 import ./model { Kind, Primitive, Sample, Type, Value, World }
 
 pub type Style =
-  | plain   // has only unsigned integers, and few enough places to try every choice of boxes
-  | varied  // has every primitive, and strings with escapes
-  | wide    // is varied, and its first type is an enum that may just outgrow a one-byte tag
+  | plain    // has only unsigned integers, and few enough places to try every choice of boxes
+  | varied   // has every primitive, and strings with escapes
+  | wide     // is varied, and its first type is an enum that may just outgrow a one-byte tag
+  | huge_32  // is varied, and has arrays that come near the limit on a size with 4-byte pointers
+  | huge_64  // is the same with 8-byte pointers
+
+fn Style.is_huge(self) -> Bool { self is :huge_32 | :huge_64 }
 
 type Maker { rng: Rng, style: Style, type_count: Int, inline_chance: F64 }
 
@@ -30,7 +34,11 @@ pub fn random_world(seed: Int, style: Style) -> World {
   World {
     types,
     samples,
-    pointer_size: [4, 8, 8][rng.below(3)],
+    pointer_size: match style {
+      :huge_32 => 4
+      :huge_64 => 8
+      else => [4, 8, 8][rng.below(3)]
+    },
     header: [0, 8, 16][rng.below(3)],
     granule: [1, 8, 16, 24][rng.below(4)],
     min_block: [0, 32][rng.below(2)],
@@ -85,13 +93,14 @@ fn Maker.fields(edit self, name: Str, path: Str) -> Type {
 }
 
 fn Maker.field_type(edit self, path: Str) -> Type {
-  kind: Kind = match @rng.below(if path.size < 16 { 12 } else { 8 }) {
+  choices = if path.size >= 16 { 8 } else if @style.is_huge() { 16 } else { 12 }
+  kind: Kind = match @rng.below(choices) {
     0..=3 => :primitive(@primitive())
     4 => :string
     5..=7 => :named(@rng.below(@type_count))
     8 | 9 => :option
-    10 => :array(@rng.below(7))
-    else => :vector
+    11 => :vector
+    else => :array(@array_length())
   }
 
   parts: List<Type> = match kind {
@@ -101,6 +110,16 @@ fn Maker.field_type(edit self, path: Str) -> Type {
   }
 
   Type { name: "", path, kind, parts }
+}
+
+const longest_sampled_array = 6
+
+// A huge array is just about as long as could fit, if its items had some common size.
+fn Maker.array_length(edit self) -> Int {
+  if not @style.is_huge() or @rng.chance(0.3) { return @rng.below(longest_sampled_array + 1) }
+
+  limit = if @style is :huge_32 { 1 << 31 } else { 1 << 56 }
+  limit / [1, 2, 4, 8, 12, 16, 24, 32, 64][@rng.below(9)] - @rng.below(3)
 }
 
 fn Maker.primitive(edit self) -> Primitive {
@@ -118,9 +137,10 @@ fn random_text(edit rng: Rng, style: Style) -> Text {
   List.filled_by(length, _ => pieces[rng.below(pieces.size)]).join("")
 }
 
-// Gives up if the value gets too deep, since some types have no finite values.
+// Gives up if the value gets too deep or too long, since some types have no small values.
 fn random_value(edit rng: Rng, style: Style, types: [Type], of: Type, depth: Int) -> Value? {
   if depth > 14 { return none }
+  if of.kind is :array(length) and length > longest_sampled_array { return none }
   if of.kind is :named(number) {
     return random_value(edit rng, style, types, types[number], depth + 1)
   }
