@@ -67,7 +67,7 @@ test "the types come out finite, unless no boxes that respect the marks could do
   world = random_world(seed, each(Style.all))
   declared = random_boxes(world, seed)
   workload = load_world(world, declared)
-  is_possible = world.is_finite(Set.of(world.free_paths()))
+  is_possible = world.is_possible()
   expect impossible_marks(workload.schema).is_empty() == is_possible
   if not is_possible { return }
 
@@ -85,4 +85,21 @@ test "the types come out finite, unless no boxes that respect the marks could do
   for path in boxed.difference(declared) {
     expect not world.has_sizes(boxed.difference(Set.of([path])))
   }
+}
+
+test "the marks that are called impossible are to blame, and no others are" (seed: u32) {
+  world = random_world(seed, each(Style.all))
+  schema = load_world(world, random_boxes(world, seed)).schema
+  groups = impossible_marks(schema).map(group => group.map(id => schema.slots[id].path))
+  named = groups.flat_map(group => group)
+
+  free = Set.of(world.free_paths())
+  marked = world.places().filter(place => place.is_inline)
+  on_cycles = marked.filter(place => world.is_on_cycle(place, free)).map(place => place.path)
+  expect named.sorted() == on_cycles.sorted()
+
+  // Each group is impossible by itself, and giving up all that are named is enough.
+  for group in groups { expect not world.with_marks(group).is_possible() }
+  others = marked.map(place => place.path).filter(path => not named.has(path))
+  expect world.with_marks(others).is_possible()
 }

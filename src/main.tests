@@ -80,7 +80,7 @@ fn comments(output: Str) -> List<Text> {
 test "every number that's printed is the model's, for the declarations that are printed" (seed: u32)
     with scenarios {
   world = random_world(seed, each(Style.all))
-  if world.samples.is_empty() or not world.is_finite(Set.of(world.free_paths())) { return }
+  if world.samples.is_empty() or not world.is_possible() { return }
   declared = random_boxes(world, seed)
   workload = load_world(world, declared)
   before = baseline(workload) else return

@@ -114,6 +114,22 @@ fn free_paths(of: Type) -> List<Text> {
   if of.is_inline or of.parts.any(part => part.is_inline) { below } else { below + [of.path] }
 }
 
+// The same world with only these of its inline marks.
+pub fn World.with_marks(self, paths: [Text]) -> World {
+  World { ..self, types: @types.map(declared => with_marks(declared, paths)) }
+}
+
+fn with_marks(of: Type, paths: [Text]) -> Type {
+  Type {
+    ..of,
+    is_inline: of.is_inline and paths.has(of.path),
+    parts: of.parts.map(part => with_marks(part, paths)),
+  }
+}
+
+// Whether some boxes that respect the marks make every type finite.
+pub fn World.is_possible(self) -> Bool { @is_finite(Set.of(@free_paths())) }
+
 fn pad(offset: Int, multiple: Int) -> Int {
   var padded = offset
   while padded % multiple != 0 { padded += 1 }

@@ -6,7 +6,7 @@ test "the report reads back as the same types with the advised boxes, and needs 
   seed: u32,
 ) {
   world = random_world(seed, each(Style.all))
-  if not world.is_finite(Set.of(world.free_paths())) { return }
+  if not world.is_possible() { return }
 
   workload = load_world(world, random_boxes(world, seed))
   if baseline(workload) is none { return }
