@@ -1,5 +1,6 @@
 // What a choice of boxes costs: the layout of each type, and the memory of the samples.
 import ./layout { Layout, Machine, Oversized }
+import ./rules { extent_of }
 import ./samples { Census }
 import ./schema { Boxes, NodeId, Schema, SlotId }
 
@@ -36,37 +37,66 @@ pub fn Workload.measure(self, boxes: Boxes) -> Measurement {
 
 // Lays out one type, given the layouts of the types that lie in its bytes.
 pub fn Workload.lay_out(self, id: NodeId, boxes: Boxes, layouts: Layouts) -> Layout {
+  spec exact = rules.type_extent(self, boxes, layouts, @schema.nodes[id])
+  claim fails == (exact.size > rules.size_limit(@machine)) by { cases @schema.nodes[id].shape }
+  claim if succeeds { extent_of(result) == exact }
   claim if succeeds {
     result.size <= @machine.max_size() and result.size % result.alignment == 0
   }
 
   node = @schema.nodes[id]
-  var contents = layout.empty
-  for slot in node.slots {
-    part = if boxes[slot] { @machine.pointer() } else { layouts[@schema.slots[slot].target] }
-    contents = if node.shape is :choice {
-      contents.overlaid_with(part)
-    } else {
-      contents.followed_by(part)
-    }
-  }
-
   unpadded = match node.shape {
     :scalar(scalar) => Layout {
       size: scalar.size_on(@machine),
       alignment: scalar.size_on(@machine),
     }
     :string | :vector => @machine.vector()
-    :record | :tuple => contents
-    :choice => layout.tag(node.slots.size).followed_by(contents)
-    :option if boxes[node.slots[0]] => contents  // A null pointer stands for None.
-    :option => layout.tag(2).followed_by(contents)
-    :array(length) => contents.repeated(length)
+    :record | :tuple => @in_sequence(node.slots, boxes, layouts)
+    :choice => layout.tag(node.slots.size).followed_by(@overlaid(node.slots, boxes, layouts))
+    :option if boxes[node.slots[0]] => @machine.pointer()  // A null pointer stands for None.
+    :option => layout.tag(2).followed_by(@stored(node.slots[0], boxes, layouts))
+    :array(length) => @stored(node.slots[0], boxes, layouts).repeated(length)
   }
 
   whole = unpadded.padded()
   if whole.size > @machine.max_size() { fail Oversized {} }
   whole
+}
+
+fn Workload.in_sequence(self, fields: [SlotId], boxes: Boxes, layouts: Layouts) -> Layout {
+  spec parts = fields.map(id => rules.stored(self, boxes, layouts, id))
+  claim fails == (rules.in_sequence(parts).size > 1 << 56)
+  claim if succeeds { extent_of(result) == rules.in_sequence(parts) }
+
+  var contents = layout.empty
+  for at, id in fields {
+    invariant extent_of(contents) == rules.in_sequence(parts[..at])
+
+    proof rules.sequence_grows(parts, at + 1)
+    contents = contents.followed_by(@stored(id, boxes, layouts))
+  }
+
+  contents
+}
+
+fn Workload.overlaid(self, variants: [SlotId], boxes: Boxes, layouts: Layouts) -> Layout {
+  spec parts = variants.map(id => rules.stored(self, boxes, layouts, id))
+  claim extent_of(result) == rules.overlaid(parts)
+
+  var contents = layout.empty
+  for at, id in variants {
+    invariant extent_of(contents) == rules.overlaid(parts[..at])
+
+    contents = contents.overlaid_with(@stored(id, boxes, layouts))
+  }
+
+  contents
+}
+
+fn Workload.stored(self, id: SlotId, boxes: Boxes, layouts: Layouts) -> Layout {
+  claim extent_of(result) == rules.stored(self, boxes, layouts, id)
+
+  if boxes[id] { @machine.pointer() } else { layouts[@schema.slots[id].target] }
 }
 
 // The inline bytes of the samples that are of this type.

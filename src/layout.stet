@@ -20,7 +20,7 @@ pub data Machine {
 }
 
 // The first multiple of `alignment` at or after `offset`.
-spec fn next_multiple(offset: Int, alignment: Alignment) -> Int {
+pub spec fn next_multiple(offset: Int, alignment: Alignment) -> Int {
   offset + (alignment - offset % alignment) % alignment
 }
 

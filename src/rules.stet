@@ -1,0 +1,96 @@
+// The rules of layout and memory, as README.md gives them, for claims to use. Nothing here runs,
+// and nothing calls the code that it judges, so a slip in that code can't change a rule.
+import ./costs { Layouts, Workload }
+import ./layout { Alignment, Layout, Machine, next_multiple }
+import ./schema { Boxes, Node, Scalar, SlotId }
+
+// A layout whose size has no limit.
+pub spec data Extent { size: Int, alignment: Alignment }
+
+pub spec fn extent_of(layout: Layout) -> Extent {
+  Extent { size: layout.size, alignment: layout.alignment }
+}
+
+spec fn word(size: Alignment) -> Extent { Extent { size, alignment: size } }
+
+pub spec fn pointer(machine: Machine) -> Extent { word(machine.pointer_size) }
+
+pub spec fn size_limit(machine: Machine) -> Int {
+  if machine.pointer_size == 8 { 1 << 56 } else { 1 << 31 }
+}
+
+spec fn scalar_extent(scalar: Scalar, machine: Machine) -> Extent {
+  match scalar {
+    :bool | :u8 | :i8 => word(1)
+    :u16 | :i16 => word(2)
+    :char | :u32 | :i32 | :f32 => word(4)
+    :u64 | :i64 | :f64 => word(8)
+    :u128 | :i128 => word(16)
+    :usize | :isize => pointer(machine)
+  }
+}
+
+spec fn tag_extent(variant_count: Int) -> Extent {
+  if variant_count > 65_536 { word(4) } else if variant_count > 256 { word(2) } else { word(1) }
+}
+
+spec fn padded(extent: Extent) -> Extent {
+  Extent { ..extent, size: next_multiple(extent.size, extent.alignment) }
+}
+
+// Fields in their order, each at the first offset that suits it. The end isn't padded.
+pub spec fn in_sequence(fields: [Extent]) -> Extent {
+  last = fields.last() else return Extent { size: 0, alignment: 1 }
+  others = in_sequence(fields[..fields.size - 1])
+  Extent {
+    size: next_multiple(others.size, last.alignment) + last.size,
+    alignment: max(others.alignment, last.alignment),
+  }
+}
+
+// So a struct whose first fields are too large is too large itself.
+pub proof fn sequence_grows(fields: [Extent], count: Int) {
+  require 0 <= count <= fields.size, every field in fields { field.size >= 0 }
+  claim in_sequence(fields[..count]).size <= in_sequence(fields).size
+}
+
+// Members that all begin at offset 0. The end isn't padded.
+pub spec fn overlaid(members: [Extent]) -> Extent {
+  last = members.last() else return Extent { size: 0, alignment: 1 }
+  others = overlaid(members[..members.size - 1])
+  Extent { size: max(others.size, last.size), alignment: max(others.alignment, last.alignment) }
+}
+
+spec fn c_struct(fields: [Extent]) -> Extent { padded(in_sequence(fields)) }
+spec fn c_union(members: [Extent]) -> Extent { padded(overlaid(members)) }
+
+// The layout of a slot's value. Here and below, an id that's out of range gets a default. The code
+// would panic on one.
+pub spec fn value_extent(workload: Workload, layouts: Layouts, id: SlotId) -> Extent {
+  slot = workload.schema.slots.get(Int(id)) else return word(1)
+  value = layouts.get(slot.target) else return word(1)
+  extent_of(value)
+}
+
+pub spec fn is_boxed(boxes: Boxes, id: SlotId) -> Bool { boxes.get(id) else false }
+
+// What a slot takes up in the type that has it.
+pub spec fn stored(workload: Workload, boxes: Boxes, layouts: Layouts, id: SlotId) -> Extent {
+  if is_boxed(boxes, id) { pointer(workload.machine) } else { value_extent(workload, layouts, id) }
+}
+
+// A type's layout, given those of the types that it holds.
+pub spec fn type_extent(workload: Workload, boxes: Boxes, layouts: Layouts, node: Node) -> Extent {
+  machine = workload.machine
+  parts = node.slots.map(id => stored(workload, boxes, layouts, id))
+  item = parts.first() else word(1)
+  match node.shape {
+    :scalar(scalar) => scalar_extent(scalar, machine)
+    :string | :vector => Extent { size: 3 * machine.pointer_size, alignment: machine.pointer_size }
+    :record | :tuple => c_struct(parts)
+    :choice => c_struct([tag_extent(parts.size), c_union(parts)])
+    :option if node.slots.first() is some(id) and is_boxed(boxes, id) => pointer(machine)
+    :option => c_struct([word(1), item])
+    :array(length) => padded(Extent { ..item, size: item.size * length })
+  }
+}
