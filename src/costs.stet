@@ -15,24 +15,69 @@ pub type SizeError = infinite | oversized(NodeId)
 
 // Works everything out from scratch.
 pub fn Workload.measure(self, boxes: Boxes) -> Measurement {
+  claim if succeeds {
+    result.bytes == rules.total_bytes(self, boxes, result.layouts)
+  }
+
+  claim if succeeds { result.hops == rules.total_hops(self, boxes) }
+
+  layouts = @lay_out_all(boxes)
+  Measurement { layouts, bytes: @total_bytes(boxes, layouts), hops: @total_hops(boxes) }
+}
+
+fn Workload.lay_out_all(self, boxes: Boxes) -> Layouts {
   order = @schema.containment(boxes).reverse_toposort() catch _ { fail SizeError.infinite }
-  var layouts = Layouts.filled(@schema.nodes, layout.empty), bytes = i128(0), hops = 0
+  var layouts = Layouts.filled(@schema.nodes, layout.empty)
   for number in order {
     id = NodeId.at(@schema.nodes, number)
     layouts[id] = @lay_out(id, boxes, layouts) catch _ { fail SizeError.oversized(id) }
-    bytes += @root_bytes(id, layouts[id])
-    if @schema.nodes[id].shape is :string { bytes += @buffer_bytes(id, item_size: 1) }
-    for length, count in @census.lengths[id] {
-      if length > 0 { hops += count }
-    }
   }
 
+  layouts
+}
+
+fn Workload.total_bytes(self, boxes: Boxes, layouts: Layouts) -> i128 {
+  claim result == rules.total_bytes(self, boxes, layouts)
+
+  var bytes = i128(0)
+  for id: NodeId, node in @schema.nodes {
+    invariant bytes == range_list(0, Int(id)).sum(at => rules.node_bytes(self, layouts, at))
+
+    bytes += @root_bytes(id, layouts[id])
+    if node.shape is :string { bytes += @buffer_bytes(id, item_size: 1) }
+  }
+
+  spec of_nodes = bytes
   for id: SlotId, slot in @schema.slots {
+    invariant bytes
+      == of_nodes + range_list(0, Int(id)).sum(at => rules.slot_bytes(self, boxes, layouts, at))
+
     bytes += @heap_bytes(id, boxes[id], layouts[slot.target])
+  }
+
+  bytes
+}
+
+fn Workload.total_hops(self, boxes: Boxes) -> Int {
+  claim result == rules.total_hops(self, boxes)
+
+  var hops = 0
+  for id: NodeId, _ in @schema.nodes {
+    invariant hops == range_list(0, Int(id)).sum(at => rules.buffer_count(self, at))
+
+    hops += @buffer_count(id)
+  }
+
+  spec buffers = hops
+  for id: SlotId, _ in @schema.slots {
+    invariant hops
+      == buffers
+        + range_list(0, Int(id)).sum(at => rules.box_count(self, boxes, SlotId(u32.wrap(at))))
+
     if boxes[id] { hops += @census.values[id] }
   }
 
-  Measurement { layouts, bytes, hops }
+  hops
 }
 
 // Lays out one type, given the layouts of the types that lie in its bytes.
@@ -106,6 +151,8 @@ pub fn Workload.root_bytes(self, id: NodeId, root: Layout) -> i128 {
 
 // The memory that's allocated to hold a slot's values: their boxes, and the buffers of a Vec.
 pub fn Workload.heap_bytes(self, slot: SlotId, is_boxed: Bool, value: Layout) -> i128 {
+  claim result == rules.heap_bytes(self, slot, is_boxed, value.size)
+
   box_bytes = if is_boxed { @census.values[slot] * @machine.block_size(value.size) } else { 0 }
   if @schema.is_embedded(slot) { return box_bytes }
 
@@ -115,12 +162,27 @@ pub fn Workload.heap_bytes(self, slot: SlotId, is_boxed: Bool, value: Layout) ->
 
 // An empty Vec or String has no buffer.
 fn Workload.buffer_bytes(self, id: NodeId, item_size: Size) -> i128 {
+  claim result == rules.buffer_bytes(self, Int(id), item_size)
+
   var bytes = i128(0)
   for length, count in @census.lengths[id] {
     if length > 0 {
-      bytes += count * @machine.block_size(i128(length) * item_size)
+      block = @machine.block_size(i128(length) * item_size)
+      prove block == rules.block(@machine, length * item_size)
+      bytes += count * block
     }
   }
 
   bytes
+}
+
+fn Workload.buffer_count(self, id: NodeId) -> Int {
+  claim result == rules.buffer_count(self, Int(id))
+
+  var buffers = 0
+  for length, count in @census.lengths[id] {
+    if length > 0 { buffers += count }
+  }
+
+  buffers
 }

@@ -94,3 +94,68 @@ pub spec fn type_extent(workload: Workload, boxes: Boxes, layouts: Layouts, node
     :array(length) => padded(Extent { ..item, size: item.size * length })
   }
 }
+
+// The memory that the allocator uses up when it's asked for `size` bytes.
+pub spec fn block(machine: Machine, size: Int) -> Int {
+  max(size + machine.header, machine.min_block).ceil_div(machine.granule) * machine.granule
+}
+
+// Pairs each length that a Vec or a String had in the samples with how often it did.
+spec fn lengths(workload: Workload, id: Int) -> [MapEntry<Size, Size>] {
+  counts = workload.census.lengths.items.get(id) else return []
+  counts.entry_list()
+}
+
+// A Vec or a String has one block for its items, unless it's empty.
+pub spec fn buffers(machine: Machine, entry: MapEntry<Size, Size>, item_size: Int) -> Int {
+  if entry.key == 0 { 0 } else { entry.value * block(machine, entry.key * item_size) }
+}
+
+pub spec fn buffer_bytes(workload: Workload, id: Int, item_size: Int) -> Int {
+  lengths(workload, id).sum(entry => buffers(workload.machine, entry, item_size))
+}
+
+pub spec fn buffer_count(workload: Workload, id: Int) -> Int {
+  lengths(workload, id).sum(entry => if entry.key == 0 { 0 } else { entry.value })
+}
+
+// A boxed slot has one box for each value that it held.
+pub spec fn box_count(workload: Workload, boxes: Boxes, id: SlotId) -> Int {
+  if is_boxed(boxes, id) { workload.census.values.get(id) else 0 } else { 0 }
+}
+
+// A slot's boxes, and its owner's buffers if that's a Vec.
+pub spec fn heap_bytes(workload: Workload, id: SlotId, has_box: Bool, value_size: Int) -> Int {
+  slot = workload.schema.slots.get(Int(id)) else return 0
+  owner = workload.schema.nodes.get(Int(slot.owner)) else return 0
+  values = workload.census.values.get(id) else 0
+  item_size = if has_box { workload.machine.pointer_size } else { value_size }
+  boxes = if has_box { values * block(workload.machine, value_size) } else { 0 }
+  boxes
+    + if owner.shape is :vector { buffer_bytes(workload, Int(slot.owner), item_size) } else { 0 }
+}
+
+// The samples that are of a type, and the text of its values if it's a String.
+pub spec fn node_bytes(workload: Workload, layouts: Layouts, id: Int) -> Int {
+  node = workload.schema.nodes.get(id) else return 0
+  own = layouts.items.get(id) else return 0
+  roots = workload.census.roots.items.get(id) else 0
+  roots * own.size + if node.shape is :string { buffer_bytes(workload, id, 1) } else { 0 }
+}
+
+pub spec fn total_bytes(workload: Workload, boxes: Boxes, layouts: Layouts) -> Int {
+  range_list(0, workload.schema.nodes.size).sum(at => node_bytes(workload, layouts, at))
+    + range_list(0, workload.schema.slots.size).sum(at => slot_bytes(workload, boxes, layouts, at))
+}
+
+pub spec fn slot_bytes(workload: Workload, boxes: Boxes, layouts: Layouts, at: Int) -> Int {
+  id = SlotId(u32.wrap(at))
+  heap_bytes(workload, id, is_boxed(boxes, id), value_extent(workload, layouts, id).size)
+}
+
+// Each buffer and each box takes one hop to reach.
+pub spec fn total_hops(workload: Workload, boxes: Boxes) -> Int {
+  range_list(0, workload.schema.nodes.size).sum(at => buffer_count(workload, at))
+    + range_list(0, workload.schema.slots.size)
+      .sum(at => box_count(workload, boxes, SlotId(u32.wrap(at))))
+}
