@@ -15,6 +15,8 @@ pub type SizeError = infinite | oversized(NodeId)
 
 // Works everything out from scratch.
 pub fn Workload.measure(self, boxes: Boxes) -> Measurement {
+  claim if succeeds { rules.is_finite(@schema, boxes) }
+  claim if succeeds { rules.are_laid_out(self, boxes, result.layouts) }
   claim if succeeds {
     result.bytes == rules.total_bytes(self, boxes, result.layouts)
   }
@@ -26,11 +28,20 @@ pub fn Workload.measure(self, boxes: Boxes) -> Measurement {
 }
 
 fn Workload.lay_out_all(self, boxes: Boxes) -> Layouts {
-  order = @schema.containment(boxes).reverse_toposort() catch _ { fail SizeError.infinite }
+  claim if succeeds { rules.is_finite(@schema, boxes) }
+  claim if succeeds { rules.are_laid_out(self, boxes, result) }
+
+  order = @schema.innermost_first(boxes) else fail SizeError.infinite
+  proof rules.ordered_types_are_finite(@schema, boxes, order)
   var layouts = Layouts.filled(@schema.nodes, layout.empty)
-  for number in order {
+  for done, number in order {
+    invariant layouts.items.size == @schema.nodes.size
+    invariant rules.are_laid_out_up_to(self, boxes, layouts, order, done)
+
     id = NodeId.at(@schema.nodes, number)
+    spec earlier = layouts
     layouts[id] = @lay_out(id, boxes, layouts) catch _ { fail SizeError.oversized(id) }
+    proof rules.one_more_is_laid_out(self, boxes, earlier, layouts, order, done)
   }
 
   layouts

@@ -1,8 +1,10 @@
 // The rules of layout and memory, as README.md gives them, for claims to use. Nothing here runs,
 // and nothing calls the code that it judges, so a slip in that code can't change a rule.
+part rules_proofs
+
 import ./costs { Layouts, Workload }
 import ./layout { Alignment, Layout, Machine, next_multiple }
-import ./schema { Boxes, Node, Scalar, SlotId }
+import ./schema { Boxes, Node, Scalar, Schema, SlotId }
 
 // A layout whose size has no limit.
 pub spec data Extent { size: Int, alignment: Alignment }
@@ -48,12 +50,6 @@ pub spec fn in_sequence(fields: [Extent]) -> Extent {
   }
 }
 
-// So a struct whose first fields are too large is too large itself.
-pub proof fn sequence_grows(fields: [Extent], count: Int) {
-  require 0 <= count <= fields.size, every field in fields { field.size >= 0 }
-  claim in_sequence(fields[..count]).size <= in_sequence(fields).size
-}
-
 // Members that all begin at offset 0. The end isn't padded.
 pub spec fn overlaid(members: [Extent]) -> Extent {
   last = members.last() else return Extent { size: 0, alignment: 1 }
@@ -93,6 +89,42 @@ pub spec fn type_extent(workload: Workload, boxes: Boxes, layouts: Layouts, node
     :option => c_struct([word(1), item])
     :array(length) => padded(Extent { ..item, size: item.size * length })
   }
+}
+
+// Whether the type numbered `inner` lies directly in the bytes of the one numbered `outer`.
+pub spec fn holds_inline(schema: Schema, boxes: Boxes, outer: Int, inner: Int) -> Bool {
+  node = schema.nodes.get(outer) else return false
+  node.shape is not :vector and any id in node.slots { is_inline_of(schema, boxes, id, inner) }
+}
+
+pub spec fn is_inline_of(schema: Schema, boxes: Boxes, id: SlotId, inner: Int) -> Bool {
+  slot = schema.slots.get(Int(id)) else return false
+  not is_boxed(boxes, id) and Int(slot.target) == inner
+}
+
+// Whether each of these types lies in the bytes of the one before it.
+pub spec fn is_nest(schema: Schema, boxes: Boxes, types: [Int]) -> Bool {
+  types.size >= 2
+    and every i in 1..types.size { holds_inline(schema, boxes, types[i - 1], types[i]) }
+}
+
+// No type lies in its own bytes, however deep.
+pub spec fn is_finite(schema: Schema, boxes: Boxes) -> Bool {
+  every types: List<Int> {
+    if is_nest(schema, boxes, types) { types[0] != types[types.size - 1] }
+  }
+}
+
+// Whether the type numbered `at` has the layout that follows from its parts', and fits the machine.
+pub spec fn is_laid_out(workload: Workload, boxes: Boxes, layouts: Layouts, at: Int) -> Bool {
+  node = workload.schema.nodes.get(at) else return false
+  own = layouts.items.get(at) else return false
+  extent_of(own) == type_extent(workload, boxes, layouts, node)
+    and own.size <= size_limit(workload.machine)
+}
+
+pub spec fn are_laid_out(workload: Workload, boxes: Boxes, layouts: Layouts) -> Bool {
+  every at in 0..workload.schema.nodes.size { is_laid_out(workload, boxes, layouts, at) }
 }
 
 // The memory that the allocator uses up when it's asked for `size` bytes.

@@ -2,6 +2,7 @@
 // another. Each slot is one decision: its value sits inline, or behind a reference.
 import graph { Graph }
 import ./layout { Alignment, Machine }
+import ./rules
 
 pub type NodeId = index of Schema.nodes
 pub type SlotId = index of Schema.slots
@@ -69,11 +70,57 @@ pub fn Schema.is_embedded(self, slot: SlotId) -> Bool {
 
 // Has an edge from each type to the types that lie in its bytes. A cycle is an infinite size.
 pub fn Schema.containment(self, boxes: Boxes) -> Graph {
-  Graph.of(@nodes, (edges, node) => {
-    for slot in node.slots {
-      if @is_embedded(slot) and not boxes[slot] { edges.add(Int(@slots[slot].target)) }
+  claim result.node_count == @nodes.size
+  claim every outer: Int, inner: Int {
+    if rules.holds_inline(self, boxes, outer, inner) {
+      0 <= inner < @nodes.size and result.has_edge(outer, u32.wrap(inner))
     }
-  })
+  }
+
+  var edges = List<(Int, Int)>()
+  for outer, node in @nodes {
+    invariant every done in 0..outer {
+      every inner: Int {
+        if rules.holds_inline(self, boxes, done, inner) { edges.has((done, inner)) }
+      }
+    }
+
+    if node.shape is :vector { continue }
+    spec earlier = edges
+    for at, slot in node.slots {
+      invariant every edge in earlier { edges.has(edge) }
+      invariant every id in node.slots[..at] {
+        every inner: Int {
+          if rules.is_inline_of(self, boxes, id, inner) { edges.has((outer, inner)) }
+        }
+      }
+
+      if not boxes[slot] { edges.push((outer, Int(@slots[slot].target))) }
+    }
+  }
+
+  Graph.from_edges(@nodes.size, edges) else panic("every slot holds one of the schema's types")
+}
+
+// The types' numbers, each after those of the types that lie in its bytes, or none if one is
+// infinite.
+pub fn Schema.innermost_first(self, boxes: Boxes) -> List<u32>? {
+  claim if result is some(order) { rules.is_innermost_first(self, boxes, order) }
+
+  graph = @containment(boxes)
+  order = graph.reverse_toposort() catch _ { return none }
+  prove every at in 0..@nodes.size { rules.position(order, at) < order.size }
+  prove every outer: Int, inner: Int {
+    if rules.holds_inline(self, boxes, outer, inner) {
+      rules.position(order, inner) < rules.position(order, outer)
+    }
+  } by {
+    prove rules.position(order, outer) < order.size
+    prove graph.all_successors_in(outer, order, rules.position(order, outer))
+    prove graph.has_edge(outer, u32.wrap(inner))
+  }
+
+  order
 }
 
 // Names a type in a message. A type that has no declaration is named for the slot that holds it.
