@@ -17,6 +17,7 @@ pub type SizeError = infinite | oversized(NodeId)
 pub fn Workload.measure(self, boxes: Boxes) -> Measurement {
   claim if succeeds { rules.is_finite(@schema, boxes) }
   claim if succeeds { rules.are_laid_out(self, boxes, result.layouts) }
+  claim if fails :oversized(_) { not rules.can_be_laid_out(self, boxes) }
   claim if succeeds {
     result.bytes == rules.total_bytes(self, boxes, result.layouts)
   }
@@ -30,6 +31,7 @@ pub fn Workload.measure(self, boxes: Boxes) -> Measurement {
 fn Workload.lay_out_all(self, boxes: Boxes) -> Layouts {
   claim if succeeds { rules.is_finite(@schema, boxes) }
   claim if succeeds { rules.are_laid_out(self, boxes, result) }
+  claim if fails :oversized(_) { not rules.can_be_laid_out(self, boxes) }
 
   order = @schema.innermost_first(boxes) else fail SizeError.infinite
   proof rules.ordered_types_are_finite(@schema, boxes, order)
@@ -40,6 +42,15 @@ fn Workload.lay_out_all(self, boxes: Boxes) -> Layouts {
 
     id = NodeId.at(@schema.nodes, number)
     spec earlier = layouts
+    prove every other: Layouts {
+      if rules.are_laid_out(self, boxes, other) {
+        rules.type_extent(self, boxes, layouts, @schema.nodes[id]).size
+          <= rules.size_limit(@machine)
+      }
+    } by {
+      rules.only_one_layout(self, boxes, layouts, other, order, done, Int(id))
+    }
+
     layouts[id] = @lay_out(id, boxes, layouts) catch _ { fail SizeError.oversized(id) }
     proof rules.one_more_is_laid_out(self, boxes, earlier, layouts, order, done)
   }

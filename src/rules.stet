@@ -127,6 +127,10 @@ pub spec fn are_laid_out(workload: Workload, boxes: Boxes, layouts: Layouts) -> 
   every at in 0..workload.schema.nodes.size { is_laid_out(workload, boxes, layouts, at) }
 }
 
+pub spec fn can_be_laid_out(workload: Workload, boxes: Boxes) -> Bool {
+  any layouts: Layouts { are_laid_out(workload, boxes, layouts) }
+}
+
 // The memory that the allocator uses up when it's asked for `size` bytes.
 pub spec fn block(machine: Machine, size: Int) -> Int {
   max(size + machine.header, machine.min_block).ceil_div(machine.granule) * machine.granule

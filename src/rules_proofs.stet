@@ -12,7 +12,7 @@ pub spec fn is_innermost_first(schema: Schema, boxes: Boxes, order: [u32]) -> Bo
   (every at in 0..schema.nodes.size { position(order, at) < order.size })
     and every outer: Int, inner: Int {
       if holds_inline(schema, boxes, outer, inner) {
-        position(order, inner) < position(order, outer)
+        0 <= inner < schema.nodes.size and position(order, inner) < position(order, outer)
       }
     }
 }
@@ -116,4 +116,40 @@ pub proof fn one_more_is_laid_out(
     only_parts_matter(workload, boxes, before, after, at)
     if at != next { prove is_laid_out(workload, boxes, before, at) }
   }
+}
+
+// The rules leave no choice: what's been laid out so far gives the next type the layout that it has
+// in any complete answer.
+pub proof fn only_one_layout(
+  workload: Workload,
+  boxes: Boxes,
+  partial: Layouts,
+  whole: Layouts,
+  order: [u32],
+  done: Int,
+  at: Int,
+) {
+  require is_innermost_first(workload.schema, boxes, order), 0 <= at < workload.schema.nodes.size
+  require are_laid_out_up_to(workload, boxes, partial, order, done),
+    position(order, at) <= done <= order.size
+  require are_laid_out(workload, boxes, whole)
+  decreases position(order, at)
+
+  spec node = workload.schema.nodes[at]
+  claim type_extent(workload, boxes, partial, node) == type_extent(workload, boxes, whole, node)
+  claim type_extent(workload, boxes, partial, node).size <= size_limit(workload.machine)
+
+  prove every inner: Int {
+    if holds_inline(workload.schema, boxes, at, inner) {
+      partial.items.get(inner) == whole.items.get(inner)
+    }
+  } by {
+    prove 0 <= inner < workload.schema.nodes.size
+    only_one_layout(workload, boxes, partial, whole, order, done, inner)
+    prove is_laid_out(workload, boxes, partial, inner)
+      and is_laid_out(workload, boxes, whole, inner)
+  }
+
+  only_parts_matter(workload, boxes, partial, whole, at)
+  prove is_laid_out(workload, boxes, whole, at)
 }
