@@ -2,6 +2,7 @@
 import ./costs { Measurement, Workload }
 import ./cycles
 import ./plan { Plan }
+import ./rules
 import ./schema { Boxes, Schema, SlotId }
 import ./search
 
@@ -23,6 +24,7 @@ pub data ImpossibleMarks { groups: List<List<SlotId>> }
 
 pub fn advise(workload: Workload) -> Advice {
   claim if succeeds { respects_marks(workload.schema, result.boxes) }
+  claim if succeeds { rules.keeps_marks(workload.schema, result.boxes) }
   claim if succeeds { result.after == workload.measure(result.boxes) }
   claim if succeeds { result.after.bytes <= result.before.bytes }
 
@@ -43,6 +45,7 @@ pub fn advise(workload: Workload) -> Advice {
   if after.bytes != plan.score.bytes { panic("the search lost track of the total") }
   if after.bytes > before.bytes { panic("the search raised the total") }
   if not respects_marks(workload.schema, plan.boxes) { panic("the search boxed an inline field") }
+  if not keeps_written_marks(workload.schema, plan.boxes) { panic("a box moved an inline field") }
   Advice { boxes: plan.boxes, reasons, cycle_boxes, before, after }
 }
 
@@ -55,6 +58,47 @@ fn respects_marks(schema: Schema, boxes: Boxes) -> Bool {
   }
 
   true
+}
+
+// Works out for itself how far each mark reaches, since the search trusts the parser for that.
+fn keeps_written_marks(schema: Schema, boxes: Boxes) -> Bool {
+  claim if result { rules.keeps_marks(schema, boxes) }
+
+  for id: SlotId, slot in schema.slots {
+    invariant every at in 0..Int(id) { rules.keeps_mark(schema, boxes, SlotId(u32.wrap(at))) }
+
+    if slot.mark is :inline and not is_wholly_inline(schema, boxes, id) { return false }
+    if boxes[id] and is_variant_with_inline_field(schema, id) { return false }
+  }
+
+  true
+}
+
+fn is_wholly_inline(schema: Schema, boxes: Boxes, id: SlotId) -> Bool {
+  claim if result {
+    every depth: Int { rules.stays_inline(schema, boxes, id, depth) }
+  }
+
+  if boxes[id] { return false }
+  value = schema.nodes[schema.slots[id].target]
+  if value.shape is not :option | :array(_) { return true }
+  for at, item in value.slots {
+    invariant every done in value.slots[..at] {
+      every depth: Int { rules.stays_inline(schema, boxes, done, depth) }
+    }
+
+    if not is_wholly_inline(schema, boxes, item) { return false }
+  }
+
+  true
+}
+
+fn is_variant_with_inline_field(schema: Schema, id: SlotId) -> Bool {
+  claim result == rules.is_variant_with_inline_field(schema, id)
+
+  slot = schema.slots[id]
+  schema.nodes[slot.owner].shape is :choice
+    and schema.nodes[slot.target].slots.any(field => schema.slots[field].mark is :inline)
 }
 
 fn justify(edit plan: Plan, id: SlotId) -> Reason {

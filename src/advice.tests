@@ -54,3 +54,19 @@ test "the model agrees with the totals, and with the reason for every box" (seed
     }
   }
 }
+
+test "the check of the marks refuses just the boxes that the model does, with no marks implied" (
+  seed: u32,
+) {
+  world = random_world(seed, :varied)
+  free = world.free_paths()
+  var schema = load_world(world, Set()).schema
+  for edit slot in schema.slots {
+    if slot.mark is :implied_inline { slot.mark = :unmarked }
+  }
+
+  for slot in schema.slots {
+    one_box = Boxes.filled_by(schema.slots, other => other.path == slot.path)
+    expect keeps_written_marks(schema, one_box) == free.has(slot.path)
+  }
+}

@@ -195,3 +195,41 @@ pub spec fn total_hops(workload: Workload, boxes: Boxes) -> Int {
     + range_list(0, workload.schema.slots.size)
       .sum(at => box_count(workload, boxes, SlotId(u32.wrap(at))))
 }
+
+// The items that lie in a slot's value, if that's an Option or an array.
+pub spec fn items_of(schema: Schema, id: SlotId) -> [SlotId] {
+  slot = schema.slots.get(Int(id)) else return []
+  value = schema.nodes.get(Int(slot.target)) else return []
+  if value.shape is :option | :array(_) { value.slots } else { [] }
+}
+
+// Whether there's no box on a slot, or on its items down to this depth.
+pub spec fn stays_inline(schema: Schema, boxes: Boxes, id: SlotId, depth: Int) -> Bool {
+  if is_boxed(boxes, id) { return false }
+  depth <= 0 or every item in items_of(schema, id) { stays_inline(schema, boxes, item, depth - 1) }
+}
+
+pub spec fn is_marked_inline(schema: Schema, id: SlotId) -> Bool {
+  schema.slots.get(Int(id)) is some(slot) and slot.mark is :inline
+}
+
+pub spec fn is_variant_with_inline_field(schema: Schema, id: SlotId) -> Bool {
+  slot = schema.slots.get(Int(id)) else return false
+  owner = schema.nodes.get(Int(slot.owner)) else return false
+  payload = schema.nodes.get(Int(slot.target)) else return false
+  owner.shape is :choice and any field in payload.slots { is_marked_inline(schema, field) }
+}
+
+// No box takes any part of what's marked inline out of its type. This reads only the marks that the
+// programmer wrote, and not those that the parser implied.
+pub spec fn keeps_mark(schema: Schema, boxes: Boxes, id: SlotId) -> Bool {
+  if is_marked_inline(schema, id) {
+    return every depth: Int { stays_inline(schema, boxes, id, depth) }
+  }
+
+  not (is_variant_with_inline_field(schema, id) and is_boxed(boxes, id))
+}
+
+pub spec fn keeps_marks(schema: Schema, boxes: Boxes) -> Bool {
+  every at in 0..schema.slots.size { keeps_mark(schema, boxes, SlotId(u32.wrap(at))) }
+}
