@@ -11,10 +11,12 @@ pub type Saving = i128 where it > 0
 // What would happen if just this box were inlined.
 pub type Reason = breaks_cycle | limits_size | saves(bytes: Saving)
 
-// `before` is of the types as declared, plus the `cycle_boxes` boxes that they needed for a size.
+// `before` is of the `baseline`, which is the declared boxes plus `cycle_boxes` more that the types
+// needed for a size.
 pub data Advice {
   boxes: Boxes,
   reasons: Map<SlotId, Reason>,
+  baseline: Boxes,
   cycle_boxes: Int,
   before: Measurement,
   after: Measurement,
@@ -27,13 +29,19 @@ pub fn advise(workload: Workload) -> Advice {
   claim if succeeds { rules.keeps_marks(workload.schema, result.boxes) }
   claim if succeeds { result.after == workload.measure(result.boxes) }
   claim if succeeds { result.after.bytes <= result.before.bytes }
+  claim if succeeds { rules.is_exact(workload, result.boxes, result.after) }
+  claim if succeeds { rules.is_exact(workload, result.baseline, result.before) }
+  claim if succeeds {
+    rules.adds_to_declared(workload.schema, result.baseline, result.cycle_boxes)
+  }
 
   groups = cycles.impossible_marks(workload.schema)
   if not groups.is_empty() { fail ImpossibleMarks { groups } }
 
   var plan = cycles.break_cycles(workload)
-  cycle_boxes = plan.score.box_count - workload.schema.slots.count(slot => slot.mark is :boxed)
-  before = workload.measure(plan.boxes)
+  baseline = plan.boxes
+  cycle_boxes = count_added(workload.schema, baseline)
+  before = workload.measure(baseline)
   search.improve(edit plan)
 
   var reasons = Map<SlotId, Reason>()
@@ -46,7 +54,28 @@ pub fn advise(workload: Workload) -> Advice {
   if after.bytes > before.bytes { panic("the search raised the total") }
   if not respects_marks(workload.schema, plan.boxes) { panic("the search boxed an inline field") }
   if not keeps_written_marks(workload.schema, plan.boxes) { panic("a box moved an inline field") }
-  Advice { boxes: plan.boxes, reasons, cycle_boxes, before, after }
+  Advice { boxes: plan.boxes, reasons, baseline, cycle_boxes, before, after }
+}
+
+fn count_added(schema: Schema, baseline: Boxes) -> Int {
+  claim rules.adds_to_declared(schema, baseline, result)
+
+  var added = 0
+  for at, slot in schema.slots {
+    invariant every done in 0..at {
+      if schema.slots[done].mark is :boxed { baseline.items.get(done) == true }
+    }
+
+    invariant added == range_list(0, at).count(done => rules.is_added(schema, baseline, done))
+
+    if slot.mark is :boxed {
+      if not baseline.items[at] { panic("breaking the cycles removed a declared box") }
+    } else if baseline.items[at] {
+      added += 1
+    }
+  }
+
+  added
 }
 
 fn respects_marks(schema: Schema, boxes: Boxes) -> Bool {

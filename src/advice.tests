@@ -41,6 +41,8 @@ test "the model agrees with the totals, and with the reason for every box" (seed
   expect advice.after.bytes == usage.bytes and advice.after.hops == usage.hops
   expect (advice.cycle_boxes == 0) == world.is_finite(declared)
   if advice.cycle_boxes == 0 { expect advice.before.bytes == world.usage(declared).bytes }
+  before = world.usage(Set.of(boxed_paths(workload, advice.baseline)))
+  expect advice.before.bytes == before.bytes and advice.before.hops == before.hops
 
   expect advice.reasons.size == boxed.size
   for id, reason in advice.reasons {

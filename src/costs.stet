@@ -15,14 +15,8 @@ pub type SizeError = infinite | oversized(NodeId)
 
 // Works everything out from scratch.
 pub fn Workload.measure(self, boxes: Boxes) -> Measurement {
-  claim if succeeds { rules.is_finite(@schema, boxes) }
-  claim if succeeds { rules.are_laid_out(self, boxes, result.layouts) }
+  claim if succeeds { rules.is_exact(self, boxes, result) }
   claim if fails :oversized(_) { not rules.can_be_laid_out(self, boxes) }
-  claim if succeeds {
-    result.bytes == rules.total_bytes(self, boxes, result.layouts)
-  }
-
-  claim if succeeds { result.hops == rules.total_hops(self, boxes) }
 
   layouts = @lay_out_all(boxes)
   Measurement { layouts, bytes: @total_bytes(boxes, layouts), hops: @total_hops(boxes) }

@@ -2,7 +2,7 @@
 // and nothing calls the code that it judges, so a slip in that code can't change a rule.
 part rules_proofs
 
-import ./costs { Layouts, Workload }
+import ./costs { Layouts, Measurement, Workload }
 import ./layout { Alignment, Layout, Machine, next_multiple }
 import ./schema { Boxes, Node, Scalar, Schema, SlotId }
 
@@ -196,6 +196,14 @@ pub spec fn total_hops(workload: Workload, boxes: Boxes) -> Int {
       .sum(at => box_count(workload, boxes, SlotId(u32.wrap(at))))
 }
 
+// Whether these boxes leave every type finite, and these are the sizes and totals that they give.
+pub spec fn is_exact(workload: Workload, boxes: Boxes, measured: Measurement) -> Bool {
+  is_finite(workload.schema, boxes)
+    and are_laid_out(workload, boxes, measured.layouts)
+    and measured.bytes == total_bytes(workload, boxes, measured.layouts)
+    and measured.hops == total_hops(workload, boxes)
+}
+
 // The items that lie in a slot's value, if that's an Option or an array.
 pub spec fn items_of(schema: Schema, id: SlotId) -> [SlotId] {
   slot = schema.slots.get(Int(id)) else return []
@@ -232,4 +240,16 @@ pub spec fn keeps_mark(schema: Schema, boxes: Boxes, id: SlotId) -> Bool {
 
 pub spec fn keeps_marks(schema: Schema, boxes: Boxes) -> Bool {
   every at in 0..schema.slots.size { keeps_mark(schema, boxes, SlotId(u32.wrap(at))) }
+}
+
+pub spec fn is_added(schema: Schema, boxes: Boxes, at: Int) -> Bool {
+  schema.slots.get(at) is some(slot) and slot.mark is not :boxed and boxes.items.get(at) == true
+}
+
+// Whether these are all of the declared boxes, and just `count` others.
+pub spec fn adds_to_declared(schema: Schema, boxes: Boxes, count: Int) -> Bool {
+  count == range_list(0, schema.slots.size).count(at => is_added(schema, boxes, at))
+    and every at, slot in schema.slots {
+      if slot.mark is :boxed { boxes.items.get(at) == true }
+    }
 }
