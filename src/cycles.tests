@@ -37,6 +37,8 @@ test "a cycle through an empty array gets no box that makes a type too large" {
   expect boxes_for("struct A(inline [B; 0]) struct B([A; 0]) struct C([B; {most}])") == ["B.0[]"]
 
   // Here a box on the cycle is also what keeps the huge array within the limit.
+  expect boxes_for("struct A([B; {most / 8}]) struct B(A, A)").has("A.0[]")
+  expect boxes_for("struct A([B; {most / 8}]) struct B([A; 0], Box<u8>, Box<u8>)").has("A.0[]")
   expect boxes_for("struct A([B; 0], u128, u128) struct B([A; {most / 8}])") == ["B.0[]"]
 }
 

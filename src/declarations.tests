@@ -38,6 +38,13 @@ test "mistakes are reported where they are" {
   expect problem("struct S(" + "Vec<".repeat(1000)).ends_with("this type nests too deeply")
 }
 
+test "a field's type may nest 256 deep" {
+  expect problem("struct S({"Vec<".repeat(255)}u8{">".repeat(255)})") == "accepted"
+  expect problem("struct S({"Vec<".repeat(256)}u8{">".repeat(256)})").ends_with("nests too deeply")
+}
+
+test "a byte-order mark is skipped" { expect problem("\u{feff}struct S;") == "accepted" }
+
 test "a box that contradicts an inline mark is refused" {
   expect problem("struct S(inline Box<u8>)") == "1:17: S.0 can't be both inline and boxed"
   expect problem("struct S(inline [Box<u8>; 2])") == "1:18: S.0[] can't be both inline and boxed"

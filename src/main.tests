@@ -104,11 +104,26 @@ test "the options describe the machine" with scenarios {
   })
 }
 
+test "the default machine has glibc's blocks" with scenarios {
+  with_tool(() => {
+    write_file("s", "struct S(String, String)")
+    outcome = run_command("s", input: "S = S(\"a\", \"{"a".repeat(25)}\")")
+    expect comments(outcome.stdout).has("bytes {48 + 32 + 48} {48 + 32 + 48} 0")
+  })
+}
+
 test "types that can't be laid out are reported" with scenarios {
   with_tool(() => {
     write_file("s", "struct A(inline Option<B>) struct B(inline A)")
     expect run_command("s", input: "A = A(None)")
       == refusal(1, "impossible: A.0, B.0 can't all be inline, since a type would contain itself")
+
+    write_file("s", "struct A(inline Option<A>) struct B(inline B)")
+    expect run_command("s", input: "A = A(None)") == CommandResult {
+      exit_code: 1,
+      stderr: "boxplan: impossible: A.0 can't be inline, since a type would contain itself\n"
+        + "boxplan: impossible: B.0 can't be inline, since a type would contain itself\n",
+    }
 
     write_file("s", "struct A(Option<[u64; 999999999]>)")
     expect run_command("s --pointer-size 4", input: "A = A(None)")

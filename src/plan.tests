@@ -15,6 +15,15 @@ fn flip_first(types: Str) -> Refusal? {
 fn expect_up_to_date(plan: Plan) {
   fresh = Plan.new(plan.workload, plan.boxes)
   expect plan.score == fresh.score and plan.layouts == fresh.layouts
+
+  // A slip in these wouldn't show until some later move missed a cycle.
+  expect plan.queue.peek() is none and not plan.is_queued.items.has(true)
+  schema = plan.workload.schema
+  for id: SlotId, slot in schema.slots {
+    if schema.is_embedded(id) and not plan.boxes[id] {
+      expect plan.ranks[slot.target] < plan.ranks[slot.owner]
+    }
+  }
 }
 
 test "a move is refused if it breaks a mark or leaves a type without a size" {
@@ -24,6 +33,12 @@ test "a move is refused if it breaks a mark or leaves a type without a size" {
   expect flip_first("struct S(Box<T>) struct T([u8; 999999999]) struct U([S; 999999999])")
     == :oversized
   expect flip_first("struct S(Vec<Box<S>>)") is none
+}
+
+test "fewer bytes come first, then fewer hops, and then fewer boxes" {
+  expect Score { bytes: 1, hops: 9, box_count: 9 } < Score { bytes: 2, hops: 0, box_count: 0 }
+  expect Score { bytes: 1, hops: 1, box_count: 9 } < Score { bytes: 1, hops: 2, box_count: 0 }
+  expect Score { bytes: 1, hops: 1, box_count: 1 } < Score { bytes: 1, hops: 1, box_count: 2 }
 }
 
 test "after any moves and rollbacks, a plan agrees with one made from scratch" (seed: u32) {

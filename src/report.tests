@@ -22,3 +22,5 @@ test "a kept box and a type that no sample holds are pointed out" {
   expect text.contains("// A.0.Some  keep box  saves 8 bytes\n")
   expect text.contains("// B     not sampled")
 }
+
+expect explain(:saves(1)) == "saves 1 byte"

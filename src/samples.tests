@@ -26,6 +26,27 @@ test "each slot's values and each length are counted" {
   expect census.lengths.items[4] == Map.of_pairs([(3, 2), (0, 1)])
 }
 
+test "a string's size is that of its value, whatever its escapes" {
+  (literal, size) =
+    each((`\r\t\0\n`, 4), (`\\\'\"`, 3), (`\u{7f}\u{80}\u{800}\u{1f600}`, 1 + 2 + 3 + 4))
+  expect count("struct S(String)", "S = S(\"{literal}\")").lengths.items[1].keys() == [size]
+}
+
+test "a long Vec or String is counted in full" {
+  length = 70_000
+  census =
+    count("struct S(Vec<u8>, String)", "S = S([{"1,".repeat(length)}], \"{"a".repeat(length)}\")")
+  expect census.lengths.items.flat_map(counts => counts.keys()) == [length, length]
+}
+
+test "a usize or an isize has to fit the machine" {
+  schema = declarations.parse("struct S(usize, isize)")
+  machine = Machine { pointer_size: 4 }
+  var census = Census.new(schema)
+  expect census.add(schema, machine, "S = S(4294967295, 2147483647)") succeeds
+  expect census.add(schema, machine, each("S = S(4294967296, 0)", "S = S(0, 2147483648)")) fails _
+}
+
 test "a sample may be deeper than any stack" {
   depth = 200_000
   census = count(`enum N { Z, S(N) }`, "N = {"S(".repeat(depth)}Z{")".repeat(depth)}")

@@ -23,6 +23,11 @@ echo 'Chain = Link(1, Link(2, End))' > samples
 expect_exit 0 "$PROGRAM" types samples
 expect_text out 'breaks a cycle'
 
+if [ -w /dev/full ]; then
+  expect_exit 3 sh -c '"$PROGRAM" types samples > /dev/full'
+  expect_text err 'the output is incomplete'
+fi
+
 echo 'enum Chain { End, Link(u8, inline Chain) }' > types
 expect_exit 1 "$PROGRAM" types samples
 expect_text err "impossible: Chain.Link.1 can't be inline"
