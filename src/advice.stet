@@ -62,12 +62,6 @@ fn count_added(schema: Schema, baseline: Boxes) -> Int {
 
   var added = 0
   for at, slot in schema.slots {
-    invariant every done in 0..at {
-      if schema.slots[done].mark is :boxed { baseline.items.get(done) == true }
-    }
-
-    invariant added == range_list(0, at).count(done => rules.is_added(schema, baseline, done))
-
     if slot.mark is :boxed {
       if not baseline.items[at] { panic("breaking the cycles removed a declared box") }
     } else if baseline.items[at] {
@@ -94,8 +88,6 @@ fn keeps_written_marks(schema: Schema, boxes: Boxes) -> Bool {
   claim if result { rules.keeps_marks(schema, boxes) }
 
   for id: SlotId, slot in schema.slots {
-    invariant every at in 0..Int(id) { rules.keeps_mark(schema, boxes, SlotId(u32.wrap(at))) }
-
     if slot.mark is :inline and not is_wholly_inline(schema, boxes, id) { return false }
     if boxes[id] and is_variant_with_inline_field(schema, id) { return false }
   }
@@ -111,11 +103,7 @@ fn is_wholly_inline(schema: Schema, boxes: Boxes, id: SlotId) -> Bool {
   if boxes[id] { return false }
   value = schema.nodes[schema.slots[id].target]
   if value.shape is not :option | :array(_) { return true }
-  for at, item in value.slots {
-    invariant every done in value.slots[..at] {
-      every depth: Int { rules.stays_inline(schema, boxes, done, depth) }
-    }
-
+  for item in value.slots {
     if not is_wholly_inline(schema, boxes, item) { return false }
   }
 

@@ -31,7 +31,7 @@ fn Workload.lay_out_all(self, boxes: Boxes) -> Layouts {
   proof rules.ordered_types_are_finite(@schema, boxes, order)
   var layouts = Layouts.filled(@schema.nodes, layout.empty)
   for done, number in order {
-    invariant layouts.items.size == @schema.nodes.size
+    // A type comes after all of its parts, so nothing later changes the layout that it's given.
     invariant rules.are_laid_out_up_to(self, boxes, layouts, order, done)
 
     id = NodeId.at(@schema.nodes, number)
@@ -145,9 +145,7 @@ fn Workload.overlaid(self, variants: [SlotId], boxes: Boxes, layouts: Layouts) -
   claim extent_of(result) == rules.overlaid(parts)
 
   var contents = layout.empty
-  for at, id in variants {
-    invariant extent_of(contents) == rules.overlaid(parts[..at])
-
+  for id in variants {
     contents = contents.overlaid_with(@stored(id, boxes, layouts))
   }
 

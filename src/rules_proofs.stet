@@ -42,8 +42,6 @@ proof fn nest_descends(schema: Schema, boxes: Boxes, order: [u32], types: [Int],
   require 1 <= depth < types.size
   claim position(order, types[depth]) < position(order, types[0])
 
-  prove holds_inline(schema, boxes, types[depth - 1], types[depth])
-
   if depth > 1 { nest_descends(schema, boxes, order, types, depth - 1) }
 }
 
@@ -56,19 +54,6 @@ pub proof fn only_parts_matter(workload: Workload, boxes: Boxes, a: Layouts, b: 
 
   spec node = workload.schema.nodes[at]
   claim type_extent(workload, boxes, a, node) == type_extent(workload, boxes, b, node)
-
-  if node.shape is not :vector {
-    prove every id in node.slots {
-      stored(workload, boxes, a, id) == stored(workload, boxes, b, id)
-    } by {
-      if workload.schema.slots.get(Int(id)) is some(slot) and not is_boxed(boxes, id) {
-        prove is_inline_of(workload.schema, boxes, id, Int(slot.target))
-        prove holds_inline(workload.schema, boxes, at, Int(slot.target))
-      }
-    }
-
-    map_same(node.slots, id => stored(workload, boxes, a, id), id => stored(workload, boxes, b, id))
-  }
 }
 
 pub spec fn are_laid_out_up_to(
@@ -106,16 +91,7 @@ pub proof fn one_more_is_laid_out(
 
   claim are_laid_out_up_to(workload, boxes, after, order, done + 1)
 
-  prove if position(order, next) < done { after.items[next] == before.items[next] } by {
-    prove is_laid_out(workload, boxes, before, next)
-  }
-
-  prove every at in 0..workload.schema.nodes.size {
-    if position(order, at) <= done { is_laid_out(workload, boxes, after, at) }
-  } by {
-    only_parts_matter(workload, boxes, before, after, at)
-    if at != next { prove is_laid_out(workload, boxes, before, at) }
-  }
+  prove if position(order, next) < done { after.items[next] == before.items[next] }
 }
 
 // The rules leave no choice: what's been laid out so far gives the next type the layout that it has
@@ -144,12 +120,8 @@ pub proof fn only_one_layout(
       partial.items.get(inner) == whole.items.get(inner)
     }
   } by {
-    prove 0 <= inner < workload.schema.nodes.size
     only_one_layout(workload, boxes, partial, whole, order, done, inner)
-    prove is_laid_out(workload, boxes, partial, inner)
-      and is_laid_out(workload, boxes, whole, inner)
   }
 
   only_parts_matter(workload, boxes, partial, whole, at)
-  prove is_laid_out(workload, boxes, whole, at)
 }

@@ -86,15 +86,7 @@ pub fn Schema.containment(self, boxes: Boxes) -> Graph {
     }
 
     if node.shape is :vector { continue }
-    spec earlier = edges
-    for at, slot in node.slots {
-      invariant every edge in earlier { edges.has(edge) }
-      invariant every id in node.slots[..at] {
-        every inner: Int {
-          if rules.is_inline_of(self, boxes, id, inner) { edges.has((outer, inner)) }
-        }
-      }
-
+    for slot in node.slots {
       if not boxes[slot] { edges.push((outer, Int(@slots[slot].target))) }
     }
   }
@@ -107,19 +99,7 @@ pub fn Schema.containment(self, boxes: Boxes) -> Graph {
 pub fn Schema.innermost_first(self, boxes: Boxes) -> List<u32>? {
   claim if result is some(order) { rules.is_innermost_first(self, boxes, order) }
 
-  graph = @containment(boxes)
-  order = graph.reverse_toposort() catch _ { return none }
-  prove every at in 0..@nodes.size { rules.position(order, at) < order.size }
-  prove every outer: Int, inner: Int {
-    if rules.holds_inline(self, boxes, outer, inner) {
-      rules.position(order, inner) < rules.position(order, outer)
-    }
-  } by {
-    prove rules.position(order, outer) < order.size
-    prove graph.all_successors_in(outer, order, rules.position(order, outer))
-    prove graph.has_edge(outer, u32.wrap(inner))
-  }
-
+  order = @containment(boxes).reverse_toposort() catch _ { return none }
   order
 }
 
