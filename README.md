@@ -74,22 +74,47 @@ come in their declared order, and boxes aren't shown, so the same samples fit th
 
 ## What's proved, checked and tested
 
-**Proved:** the arithmetic that layouts are built from. Adding a field never overlaps or misaligns
-it, a union has room for each alternative that's added, and a block is the smallest that the
-allocator's rule allows. A type that's laid out fits the address space, and its size is a multiple of
-its alignment.
+The proofs begin with the types and the counts that were read, and end with the advice, before it's
+printed. They're about runs that give advice. src/rules.stet states the rules that they use.
 
-**Checked on every run,** which crashes sooner than print wrong advice: every revised type is finite,
-no inline field is boxed, each optional box saves at least a byte, and the total hasn't risen. The
-totals shown are worked out afresh, and the final one has to match the search's running total.
+**Proved,** both before and after:
 
-**Only tested:** reading and printing, that a mark is called impossible only when it is, and that
-totals and savings are exact. They're compared with a model that lays out random samples one value
-at a time, and for one set of types with a C compiler and glibc.
+- Each type's size and alignment are exactly those under "How sizes are counted", and fit the
+  address space.
+- The bytes and the hops are the exact sums over the counts of samples, of each place's values, and
+  of the lengths of Vecs and Strings.
+- No type that's given a size contains itself, at any depth.
+
+It's also proved that measuring a choice of boxes calls it too large only if it is. That the search
+always finds a choice that can be measured is only tested, and it would crash if it didn't.
+
+**Checked on every run,** which crashes sooner than print wrong advice. It's proved that advice is
+only given if the first three hold.
+
+- No box is on an inline field, its variant, or the items of its `Option` or array. This check goes
+  by the marks that were written, and works out their reach by itself.
+- "Before" has every declared box, and as many more as the report says.
+- The total hasn't risen.
+- Each optional box saves at least a byte, by the search's running total. That total has to match
+  the proved one for the final choice.
+
+**Only tested,** against a model that shares no code with the program, and lays out random samples
+one value at a time:
+
+- Reading the types, counting what's in the samples, and printing. Every number in the report is
+  compared with the model's.
+- That each saving is exact, and that a box is needed if it's said to break a cycle or to keep a type
+  within the address space.
+- That "before" adds no box that the types could do without.
+- That marks are called impossible just when they are, and that the right ones are named.
+
+The random types have every scalar, enums of around 256 variants, and arrays near the limit on a
+size. One set of types is also compared with a C compiler and glibc.
 
 **The search isn't exhaustive.** On 1,246 small random schemas it found the least possible memory
 for all but 8, where it was 1% to 68% over.
 
 Samples are read at about 100 MB a second, and may be any depth. Each file has to fit in memory. The
 search's time grows with the square of the declarations' size, or a little faster: 3,000 variants
-that hold each other at random take 2 seconds, and 9,000 take 15.
+that hold each other at random take 2 seconds, and 9,000 take 15. Those are in small enums. In just
+five enums, 3,000 such variants take about 30 seconds.

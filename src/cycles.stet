@@ -28,7 +28,7 @@ pub fn break_cycles(workload: Workload) -> Plan {
   plan
 }
 
-// Boxes the slots on every cycle, in the way that leaves the types smallest, and returns them.
+// Boxes slots on every cycle, so as to keep the types small, and returns them.
 //
 // That's all of them, unless a cycle passes through an array of length 0. A value on it may then be
 // empty, and a pointer in its place could push a type out of the address space. So such a value is
