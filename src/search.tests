@@ -51,6 +51,35 @@ test "equally bulky variants are inlined together" {
   expect boxes_for(types, "E = A({bulk}) E = B({bulk})").is_empty()
 }
 
+// An enum whose variants each have a boxed field, and a value of each variant.
+fn wide_enum(name: Str, width: Int) -> (Text, List<Text>) {
+  variants = List.filled_by(width, at => "V{at}(Box<[u64; 8]>)")
+  ("enum {name} \{ {variants.join(", ")} }", List.filled_by(width, at => "V{at}({bulk})"))
+}
+
+test "the fields of many variants are inlined together" {
+  // A value takes 16 + 80 bytes with the boxes, and 72 without.
+  (types, values) = wide_enum("E", 30)
+  expect boxes_for(types, values.map(value => "E = {value}").join(" ")).is_empty()
+}
+
+test "the fields of two wide enums are inlined together, for the enum that holds both" {
+  // A value takes 24 + 80 bytes with the boxes, and 80 without.
+  (x, values) = wide_enum("X", 30)
+  (y, _) = wide_enum("Y", 30)
+  samples = values.map(value => "E = A({value}) E = B({value})").join(" ")
+  expect boxes_for(`enum E { A(X), B(Y) }` + x + y, samples).is_empty()
+}
+
+test "common fields are inlined together, though smaller boxes beside them are worth keeping" {
+  // Apart from the Options' blocks, a value takes 24 + 80 bytes with every box, 112 with none, and
+  // 80 with just theirs.
+  fields = "(Box<[u64; 8]>, Option<Box<[u64; 4]>>)"
+  values = "E = A({bulk}, None) E = B({bulk}, None) ".repeat(9)
+    + "E = A({bulk}, Some([1, 2, 3, 4])) E = B({bulk}, Some([1, 2, 3, 4]))"
+  expect boxes_for("enum E \{ A{fields}, B{fields} }", values) == ["E.A.1.Some", "E.B.1.Some"]
+}
+
 test "two boxed fields are traded for one boxed variant" {
   types = `enum E { Num(u64), Add(Box<E>, Box<E>) }`
   expect boxes_for(types, "E = Add(Num(1), Num(2))") == ["E.Add"]
