@@ -1,7 +1,8 @@
 import ./costs { SizeError }
 import ./helpers { baseline, boxed_paths, load, load_world }
 import ./layout { Machine }
-import ./worlds { Style, random_boxes, random_world }
+import ./model { World }
+import ./worlds { Style, alike_world, random_boxes, random_world }
 
 test "each kind of reason is given" {
   expect advise(load("struct S(Option<S>)", "S = S(None)")).reasons.values() == [:breaks_cycle]
@@ -55,6 +56,46 @@ test "the model agrees with the totals, and with the reason for every box" (seed
       expect reason is :breaks_cycle
     }
   }
+}
+
+// What the model says that the samples take, once the advice is followed.
+fn advised_bytes(world: World, declared: Set<Text>) -> i128 {
+  workload = load_world(world, declared)
+  world.usage(Set.of(boxed_paths(workload, advise(workload).boxes))).bytes
+}
+
+fn arrays_over(world: World, limit: Int) -> Set<Text> {
+  longer = world.places().filter(place => place.kind is :array(length) and length > limit)
+  Set.of(longer.map(place => place.path))
+}
+
+test "an enum of arrays gets the least memory, however many boxes have to move together" (
+  seed: u32,
+) {
+  world = alike_world(seed, is_nested: false)
+
+  // The longest array that's inline sets the enum's size, and a box on a shorter one is a waste. So
+  // the best choice is to box just those over some length, which may be all of them or none.
+  limits = Set.of(world.places().map(place => if place.kind is :array(n) { n } else { 0 }))
+  least = limits.map(limit => world.usage(arrays_over(world, limit)).bytes).min()
+  expect advised_bytes(world, each(arrays_over(world, 0), random_boxes(world, seed))) == least
+}
+
+// With no boxes declared, the advice is no worse than having none. So this also rules out any that
+// takes more memory than that.
+fn expect_no_harm(world: World, declared: Set<Text>) {
+  if [declared, Set()].any(boxed => baseline(load_world(world, boxed)) is none) { return }
+  expect advised_bytes(world, declared) <= advised_bytes(world, Set())
+}
+
+test "declared boxes never make the advice worse" (seed: u32) {
+  world = random_world(seed, each(Style.all))
+  if world.is_possible() { expect_no_harm(world, random_boxes(world, seed)) }
+}
+
+test "declared boxes never make the advice worse, even if they're spread over enums" (seed: u32) {
+  world = alike_world(seed, is_nested: true)
+  expect_no_harm(world, each(arrays_over(world, 0), random_boxes(world, seed)))
 }
 
 test "the check of the marks refuses just the boxes that the model does, with no marks implied" (

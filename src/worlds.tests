@@ -45,6 +45,72 @@ pub fn random_world(seed: Int, style: Style) -> World {
   }
 }
 
+// An enum whose variants each hold one array, directly or in a struct of their own. Most arrays are
+// about as long as each other, and the variants are about as common, so boxes only matter together.
+// If it's nested, several such enums are the variants of another.
+pub fn alike_world(seed: Int, is_nested: Bool) -> World {
+  var rng = random.new(seed), types = List<Type>(), enums = List<Kind>()
+  usual_length = 2 + rng.below(12)
+  enum_count = if is_nested { 2 + rng.below(2) } else { 1 }
+  for _ in 0..enum_count {
+    add_alike_enum(edit rng, edit types, usual_length)
+    enums.push(:named(types.size - 1))
+  }
+
+  if is_nested { add_enum(edit types, enums) }
+
+  type_number = types.size - 1
+  samples = List.filled_by(60, _ => {
+    Sample { type_number, value: even_value(edit rng, types, types[type_number]) }
+  })
+
+  World { types, samples, pointer_size: 8, header: 8, granule: 16, min_block: 32 }
+}
+
+fn add_alike_enum(edit rng: Rng, edit types: List<Type>, usual_length: Int) {
+  var fields = List<Kind>()
+  for _ in 0..2 + rng.below(40) {
+    array = Kind.array(if rng.chance(0.03) { 40 } else { usual_length + skewed(edit rng, 3) })
+    if rng.chance(0.3) {
+      fields.push(:named(types.size))
+      types.push(one_field("T{types.size}", "T{types.size}", array))
+    } else {
+      fields.push(array)
+    }
+  }
+
+  add_enum(edit types, fields)
+}
+
+fn add_enum(edit types: List<Type>, fields: [Kind]) {
+  name = "T{types.size}"
+  parts = List.filled_by(fields.size, at => one_field("V{at}", "{name}.V{at}", fields[at]))
+  types.push(Type { name, path: name, kind: :choice, parts })
+}
+
+// A struct or a variant. If its field is an array, the items are u64s.
+fn one_field(name: Str, path: Str, kind: Kind) -> Type {
+  item = Type { name: "", path: "{path}.0[]", kind: :primitive(:u64) }
+  field = Type {
+    name: "0",
+    path: "{path}.0",
+    kind,
+    parts: if kind is :array(_) { [item] } else { [] },
+  }
+
+  Type { name, path, kind: :tuple, parts: [field] }
+}
+
+// Chooses each variant as often as the others.
+fn even_value(edit rng: Rng, types: [Type], of: Type) -> Value {
+  if of.kind is :named(number) { return even_value(edit rng, types, types[number]) }
+  if of.parts.is_empty() { return Value {} }
+
+  variant = rng.below(of.parts.size)
+  part = even_value(edit rng, types, of.parts[variant])
+  Value { variant, parts: List.filled(if of.kind is :array(length) { length } else { 1 }, part) }
+}
+
 pub fn random_boxes(world: World, seed: Int) -> Set<Text> {
   var rng = random.stream(seed, 2)
   chance = [0.0, 0.2, 0.7][rng.below(3)]
