@@ -15,7 +15,7 @@ pub fn improve(edit plan: Plan) {
     flip_singly(edit plan)
     for id: NodeId, node in plan.workload.schema.nodes {
       if node.slots.size < 2 { continue }
-      shrink(edit plan, id)
+      shrink(edit plan, id, plan.checkpoint())
       widen(edit plan, id)
       plan.commit()
     }
@@ -45,10 +45,10 @@ fn flip_singly(edit plan: Plan) {
   }
 }
 
-// Boxes one part of a type after another, and keeps the best point along the way. An enum with two
-// bulky variants gains nothing until both are boxed.
-fn shrink(edit plan: Plan, node: NodeId) {
-  var best = plan.checkpoint()
+// Boxes one part of a type after another, and goes back to the best point, which may be an earlier
+// one. An enum with two bulky variants gains nothing until both are boxed.
+fn shrink(edit plan: Plan, node: NodeId, best_so_far: Checkpoint) {
+  var best = best_so_far
   for _ in 0..reach + 2 * plan.workload.schema.nodes[node].slots.size {
     id = cheapest_box(plan, node) else break
     if plan.flip(id) is not none { break }
@@ -59,15 +59,36 @@ fn shrink(edit plan: Plan, node: NodeId) {
 }
 
 // Inlines a type's boxes, smallest first, and keeps the best point along the way. Once an enum has
-// grown for one variant, others of that size fit for free.
+// grown for one variant, others of that size fit for free. A few of those boxes may have been worth
+// having, and would hide what the rest gain, so it then shrinks the type again.
 fn widen(edit plan: Plan, node: NodeId) {
-  var best = plan.checkpoint()
-  for id in boxes_within(plan, node).sorted_by(boxed => value_size(plan, boxed)) {
+  start = plan.checkpoint()
+  var best = start
+  for id in used_boxes(plan, node).sorted_by(boxed => value_size(plan, boxed)) {
     _ = plan.flip(id)
     if plan.score < best.score { best = plan.checkpoint() }
   }
 
-  plan.roll_back(best)
+  if plan.score != start.score { shrink(edit plan, node, best) }
+}
+
+// The boxes in a type that the samples use, since inlining any other frees no block. Each slot has
+// the full reach, as a wide enum may gain nothing until all of its variants are inline.
+fn used_boxes(plan: Plan, node: NodeId) -> List<SlotId> {
+  schema = plan.workload.schema
+  var found = Set<SlotId>()
+  for id in schema.nodes[node].slots {
+    if plan.workload.census.values[id] == 0 { continue }
+    boxes: List<SlotId> = if plan.boxes[id] {
+      [id]
+    } else {
+      boxes_within(plan, schema.slots[id].target)
+    }
+
+    found.extend(boxes.filter(boxed => plan.workload.census.values[boxed] > 0))
+  }
+
+  found.keys()
 }
 
 // Boxes a slot in exchange for the boxes near it, as when `Add(Box<Expr>, Box<Expr>)` becomes
