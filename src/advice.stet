@@ -38,7 +38,7 @@ pub fn advise(workload: Workload) -> Advice {
   groups = cycles.impossible_marks(workload.schema)
   if not groups.is_empty() { fail ImpossibleMarks { groups } }
 
-  var plan = cycles.break_cycles(workload)
+  var plan = cycles.break_cycles(workload, workload.schema.declared_boxes())
   baseline = plan.boxes
   cycle_boxes = count_added(workload.schema, baseline)
   before = workload.measure(baseline)

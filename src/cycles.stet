@@ -10,14 +10,13 @@ pub fn impossible_marks(schema: Schema) -> List<List<SlotId>> {
   cyclic_slots(schema, all_boxes).map(group => group.filter(id => schema.slots[id].mark is :inline))
 }
 
-// Adds to the declared boxes only those that the types need. No mark may be impossible.
+// Adds to the given boxes only those that the types need. No mark may be impossible.
 //
 // It boxes the slots on each cycle, and then inlines all that it can, busiest first, so that the
 // boxes that remain are on the rarely used slots.
-pub fn break_cycles(workload: Workload) -> Plan {
-  schema = workload.schema
-  var boxes = schema.declared_boxes()
-  added = box_cycles(schema, edit boxes)
+pub fn break_cycles(workload: Workload, take given: Boxes) -> Plan {
+  var boxes = given
+  added = box_cycles(workload.schema, edit boxes)
 
   var plan = Plan.new(workload, boxes)
   for id in added.sorted_by(each_id => -workload.census.values[each_id]) {

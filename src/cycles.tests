@@ -10,7 +10,7 @@ fn impossible(types: Str) -> List<Text> {
 
 fn boxes_for(types: Str, values: Str = "") -> List<Text> {
   workload = load(types, values)
-  boxed_paths(workload, break_cycles(workload).boxes)
+  boxed_paths(workload, break_cycles(workload, workload.schema.declared_boxes()).boxes)
 }
 
 test "only the marks on an unbreakable cycle are impossible" {
@@ -73,7 +73,7 @@ test "the types come out finite, unless no boxes that respect the marks could do
   expect impossible_marks(workload.schema).is_empty() == is_possible
   if not is_possible { return }
 
-  plan = break_cycles(workload) catch e {
+  plan = break_cycles(workload, workload.schema.declared_boxes()) catch e {
     expect e is :oversized(_) and is_too_large(world, declared)
     return
   }

@@ -38,6 +38,6 @@ pub fn boxed_paths(workload: Workload, boxes: Boxes) -> List<Text> {
 // The boxes of the report's "before", or none if a type is too large. No mark may be impossible.
 // cycles.tests compares both answers with the model.
 pub fn baseline(workload: Workload) -> Set<Text>? {
-  plan = cycles.break_cycles(workload) catch _ { return none }
+  plan = cycles.break_cycles(workload, workload.schema.declared_boxes()) catch _ { return none }
   Set.of(boxed_paths(workload, plan.boxes))
 }

@@ -1,15 +1,33 @@
 // Looks for boxes that lower the samples' memory. It only keeps a move that lowers the plan's
 // score, so it always ends.
+import ./cycles
 import ./layout { Layout }
 import ./plan { Checkpoint, Plan, Score }
-import ./schema { NodeId, Schema, SlotId }
+import ./schema { Boxes, NodeId, Schema, SlotId }
 
 // How many types a move looks into. Every type gets moves of its own, so a small number loses
 // little, and it keeps the cost of a move from growing with the whole schema.
 const reach = 16
 
 // Afterward, inlining any one box would be refused, or would take more bytes.
+//
+// Declared boxes can hold each other in place, across more types than a move reaches. So this also
+// starts over without them, and takes that answer if it's better.
 pub fn improve(edit plan: Plan) {
+  descend(edit plan)
+
+  slots = plan.workload.schema.slots
+  if not slots.any(slot => slot.mark is :boxed) { return }
+  var fresh = cycles.break_cycles(plan.workload, Boxes.filled(slots, false)) catch :oversized(_) {
+    return
+  }
+
+  descend(edit fresh)
+  if fresh.score < plan.score { plan = fresh }
+}
+
+// Makes moves until none of them helps.
+fn descend(edit plan: Plan) {
   loop {
     before = plan.score
     flip_singly(edit plan)

@@ -6,7 +6,7 @@ import ./worlds { random_boxes, random_world }
 
 fn boxes_for(types: Str, values: Str) -> List<Text> {
   workload = load(types, values)
-  var plan = cycles.break_cycles(workload)
+  var plan = cycles.break_cycles(workload, workload.schema.declared_boxes())
   improve(edit plan)
   boxed_paths(workload, plan.boxes)
 }
@@ -127,7 +127,7 @@ test "the search nearly always finds the least memory that any boxes could give"
     if not 4 <= free.size <= 14 or not world.is_finite(free) { continue }
 
     workload = load_world(world, random_boxes(world, seed))
-    var plan = cycles.break_cycles(workload)
+    var plan = cycles.break_cycles(workload, workload.schema.declared_boxes())
     improve(edit plan)
     tried += 1
     least = least_bytes(workload)

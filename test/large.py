@@ -36,6 +36,12 @@ def wide_enum(width):
     assert totals("wide enum", f"enum E {{ Small, {variants} }}", "E = Small") == (344, 16)
 
 
+def needless_boxes(width):
+    variants = ", ".join(f"V{n}(Box<[u64; 8]>)" for n in range(width))
+    samples = "".join(f"E = V{n}([1, 2, 3, 4, 5, 6, 7, 8])\n" for n in range(width))
+    assert totals("needless boxes", f"enum E {{ {variants} }}", samples) == (96 * width, 72 * width)
+
+
 def nested_types(depth):
     types = "".join(f"struct T{n}(u64, T{n + 1})\n" for n in range(depth))
     types += f"struct T{depth}(Option<[u64; 9]>)"
@@ -70,6 +76,7 @@ def tangle(type_count, variant_count):
 deep_list(2_000_000)
 many_samples(3_000_000)
 wide_enum(2000)
+needless_boxes(2000)
 nested_types(2000)
 tangle(5, 200)
 tangle(500, 6)
