@@ -43,6 +43,14 @@ fn descend(edit plan: Plan) {
       plan.commit()
     }
 
+    if plan.score != before { continue }
+
+    // This move comes last, since it can leap past a better choice that the others would reach.
+    for id: NodeId, node in plan.workload.schema.nodes {
+      if node.slots.size >= 2 { rebox(edit plan, id) }
+      plan.commit()
+    }
+
     if plan.score == before { return }
   }
 }
@@ -77,17 +85,24 @@ fn shrink(edit plan: Plan, node: NodeId, best_so_far: Checkpoint) {
 }
 
 // Inlines a type's boxes, smallest first, and keeps the best point along the way. Once an enum has
-// grown for one variant, others of that size fit for free. A few of those boxes may have been worth
-// having, and would hide what the rest gain, so it then shrinks the type again.
+// grown for one variant, others of that size fit for free.
 fn widen(edit plan: Plan, node: NodeId) {
-  start = plan.checkpoint()
-  var best = start
-  for id in used_boxes(plan, node).sorted_by(boxed => value_size(plan, boxed)) {
+  var best = plan.checkpoint()
+  for id in boxes_within(plan, node).sorted_by(boxed => value_size(plan, boxed)) {
     _ = plan.flip(id)
     if plan.score < best.score { best = plan.checkpoint() }
   }
 
-  if plan.score != start.score { shrink(edit plan, node, best) }
+  plan.roll_back(best)
+}
+
+// Inlines all of a type's boxes, and then shrinks it again. That finds a group which only gains
+// together, even among boxes that are worth keeping.
+fn rebox(edit plan: Plan, node: NodeId) {
+  start = plan.checkpoint()
+  for id in used_boxes(plan, node) { _ = plan.flip(id) }
+  if plan.score == start.score { return }
+  shrink(edit plan, node, if plan.score < start.score { plan.checkpoint() } else { start })
 }
 
 // The boxes in a type that the samples use, since inlining any other frees no block. Each slot has

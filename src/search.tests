@@ -80,6 +80,16 @@ test "common fields are inlined together, though smaller boxes beside them are w
   expect boxes_for("enum E \{ A{fields}, B{fields} }", values) == ["E.A.1.Some", "E.B.1.Some"]
 }
 
+test "variants aren't boxed whole if boxes on their Options would save more" {
+  types = `enum E { V(Box<[u64; 7]>), W(Box<[u64; 8]>), X(Box<[u64; 9]>),`
+    + ` Y(Box<[u64; 8]>, Option<Box<[u64; 9]>>), Z(Box<[u64; 8]>, Option<Box<[u64; 8]>>) }`
+  (seven, nine) = ("[{"1,".repeat(7)}]", "[{"1,".repeat(9)}]")
+  values = "E = V({seven}) E = W({bulk}) E = X({nine}) ".repeat(20)
+    + "E = Y({bulk}, Some({nine})) E = Z({bulk}, Some({bulk})) ".repeat(20)
+    + "E = Y({bulk}, None) E = Z({bulk}, None) ".repeat(2)
+  expect boxes_for(types, values) == ["E.Y.1.Some", "E.Z.1.Some"]
+}
+
 test "two boxed fields are traded for one boxed variant" {
   types = `enum E { Num(u64), Add(Box<E>, Box<E>) }`
   expect boxes_for(types, "E = Add(Num(1), Num(2))") == ["E.Add"]
