@@ -4,6 +4,9 @@
 - **How far does `inline` reach?** SPEC.md doesn't say. Here a marked field stays in the bytes of the type that declares it, so its variant isn't boxed either, and nor is what its `Option` or array holds. A named type that it holds may still have boxes of its own.
 - **What follows an impossible `inline`?** Here the command names the marks and recommends nothing, since only the programmer knows which mark to give up.
 - **Whose layout rules apply?** Here C's, since they're fixed and can be checked. A compiler that reorders fields or hides tags in spare bits will get other sizes.
+- **Must every group of optional boxes lower the total, or just each box?** Here each box does, while the others stay. The search looks for groups that don't, and now and then misses one. Ruling them all out would mean trying every group, which only small declarations could afford.
+- **Should a type that no sample holds keep its declared boxes?** By SPEC.md they go, since they save nothing. So `struct A(Box<[u8; 65536]>) struct B([Box<A>; 4096])` grows from 32 KB to 256 MB if only other types are sampled. The report shows both sizes, and calls the type "not sampled".
+- **What should "before" be, if the declared types are infinite?** Here it adds only boxes that they can't do without, on rarely used places. Nobody would write that for a large tangle of enums, where it can come to petabytes, and so overstate the saving.
 
 ## Rules that must always hold
 1. Every type that I get back has a finite size.
@@ -11,11 +14,11 @@
 3. A box that my types could do without is recommended only if my samples would take more memory without it.
 4. The totals that I'm shown are the exact sizes of my samples, laid out with all padding and allocation overhead.
 5. The revised declarations never take more memory than mine did, and differ from them only in their boxes.
+6. The boxes that I declared never get me worse advice than declaring none, and the advice never takes more memory than having no boxes.
 
 ## Other rules
-- A run with no samples is refused. A type that no sample holds loses any box that saves nothing, and the report calls it "not sampled".
+- A run with no samples is refused.
 - Between choices that take the same memory, the search prefers fewer hops, and then fewer boxes.
-- If the declared types are infinite, "before" adds only boxes that they can't do without, on rarely used places.
 - A declared box on an inline field, on its variant, or on the item of its `Option` or array is an error in the input.
 - A value may take up to 2^56 bytes, or 2^31 with 4-byte pointers. A type that's larger as declared is reported and not repaired, and a box that keeps a type within that size isn't optional.
 - Infinite types are reported as too large if boxes on their cycles can't make them fit. Boxes elsewhere aren't tried. Nor is every choice tried on a cycle of empty structs through an `inline` array of length 0, so a huge array of one of those may be refused though it could fit.

@@ -95,8 +95,8 @@ only given if the first three hold.
   by the marks that were written, and works out their reach by itself.
 - "Before" has every declared box, and as many more as the report says.
 - The total hasn't risen.
-- Each optional box saves at least a byte, by the search's running total. That total has to match
-  the proved one for the final choice.
+- Each optional box saves at least a byte while the others stay, by the search's running total. That
+  total has to match the proved one for the final choice.
 
 **Only tested,** against a model that shares no code with the program, and lays out random samples
 one value at a time:
@@ -105,6 +105,9 @@ one value at a time:
   compared with the model's.
 - That each saving is exact, and that a box is needed if it's said to break a cycle or to keep a type
   within the address space.
+- That the boxes you declared never get you worse advice than declaring none, so the advice never
+  takes more memory than having no boxes would.
+- That an enum whose variants each hold one array gets the least memory that it could.
 - That "before" adds no box that the types could do without.
 - That marks are called impossible just when they are, and that the right ones are named.
 
@@ -112,9 +115,17 @@ The random types have every scalar, enums of around 256 variants, and arrays nea
 size. One set of types is also compared with a C compiler and glibc.
 
 **The search isn't exhaustive.** On 1,246 small random schemas it found the least possible memory
-for all but 8, where it was 1% to 68% over.
+for all but 6, where it was 1% to 68% over. On rare occasions, a few boxes that each save memory
+would save more if they were all taken away.
 
 Samples are read at about 100 MB a second, and may be any depth. Each file has to fit in memory. The
-search's time grows with the square of the declarations' size, or a little faster: 3,000 variants
-that hold each other at random take 2 seconds, and 9,000 take 15. Those are in small enums. In just
-five enums, 3,000 such variants take about 30 seconds.
+search's time grows with the square of the declarations' size, or a little faster, and wide enums
+are the slowest. Types that declare a box are searched twice.
+
+| Recursive variants | Time |
+|-|-|
+| 3,000 in small enums | 2 seconds |
+| 9,000 in small enums | 15 seconds |
+| 3,000 in five enums | 30 seconds |
+| 1,000 in one enum, each with a struct of its own | 10 seconds |
+| 3,000 in one enum, each with a struct of its own | over 2 minutes |
