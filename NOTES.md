@@ -1,10 +1,6 @@
 # Notes
 
 ## Open questions
-- **How far does `inline` reach?** SPEC.md doesn't say. Here a marked field stays in the bytes of the type that declares it, so its variant isn't boxed either, and nor is what its `Option` or array holds. A named type that it holds may still have boxes of its own.
-- **What follows an impossible `inline`?** Here the command names the marks and recommends nothing, since only the programmer knows which mark to give up.
-- **Whose layout rules apply?** Here C's, since they're fixed and can be checked. A compiler that reorders fields or hides tags in spare bits will get other sizes.
-- **Must every group of optional boxes lower the total, or just each box?** Here each box does, while the others stay. The search looks for groups that don't, and now and then misses one. Ruling them all out would mean trying every group, which only small declarations could afford.
 - **Should a type that no sample holds keep its declared boxes?** By SPEC.md they go, since they save nothing. So `struct A(Box<[u8; 65536]>) struct B([Box<A>; 4096])` grows from 32 KB to 256 MB if only other types are sampled. The report shows both sizes, and calls the type "not sampled".
 - **What should "before" be, if the declared types are infinite?** Here it adds only boxes that they can't do without, on rarely used places. Nobody would write that for a large tangle of enums, where it can come to petabytes, and so overstate the saving.
 
@@ -18,6 +14,10 @@
 
 ## Other rules
 - A run with no samples is refused.
+- An `inline` field stays in the bytes of the type that declares it, so its variant isn't boxed either, and nor is what its `Option` or array holds. A named type that it holds may still have boxes of its own.
+- If an `inline` mark is impossible, the command names the marks and recommends nothing.
+- Layout is C's, even though a compiler that reorders fields or hides tags in spare bits gets other sizes.
+- Each box is judged while the others stay. The search needn't find the least memory, or every group of boxes that would be better gone.
 - Between choices that take the same memory, the search prefers fewer hops, and then fewer boxes.
 - A declared box on an inline field, on its variant, or on the item of its `Option` or array is an error in the input.
 - A value may take up to 2^56 bytes, or 2^31 with 4-byte pointers. A type that's larger as declared is reported and not repaired, and a box that keeps a type within that size isn't optional.
