@@ -58,10 +58,31 @@ test "the model agrees with the totals, and with the reason for every box" (seed
   }
 }
 
+fn advised_boxes(world: World, declared: Set<Text>) -> Set<Text> {
+  workload = load_world(world, declared)
+  Set.of(boxed_paths(workload, advise(workload).boxes))
+}
+
+test "an unsampled box goes only if putting it back would take more memory, or not fit" (
+  seed: u32,
+) {
+  var world = random_world(seed, each(Style.all))
+  if each(false, true) { world.samples.truncate(2) }  // This leaves most places unsampled.
+  declared = random_boxes(world, seed)
+  if not world.is_possible() or baseline(load_world(world, declared)) is none { return }
+
+  advised = advised_boxes(world, declared)
+  for path in declared.difference(advised) {
+    restored = advised.union(Set.of([path]))
+    if world.value_count(path) == 0 and world.has_sizes(restored) {
+      expect world.usage(restored).bytes > world.usage(advised).bytes
+    }
+  }
+}
+
 // What the model says that the samples take, once the advice is followed.
 fn advised_bytes(world: World, declared: Set<Text>) -> i128 {
-  workload = load_world(world, declared)
-  world.usage(Set.of(boxed_paths(workload, advise(workload).boxes))).bytes
+  world.usage(advised_boxes(world, declared)).bytes
 }
 
 fn arrays_over(world: World, limit: Int) -> Set<Text> {

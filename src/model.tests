@@ -189,14 +189,14 @@ fn World.unlimited_layout(self, of: Type, boxed: Set<Text>) -> (Int, Int) {
 
 pub fn World.size_of(self, declared: Type, boxed: Set<Text>) -> Int { @layout(declared, boxed).0 }
 
-// How many values of a declared type the samples have, at any depth.
-pub fn World.value_count(self, declared: Type) -> Int {
-  @samples.sum(sample => @count_within(@types[sample.type_number], sample.value, declared.path))
+// How many values the samples have of a declared type or in a place, at any depth.
+pub fn World.value_count(self, path: Str) -> Int {
+  @samples.sum(sample => @count_within(@types[sample.type_number], sample.value, path))
 }
 
 fn World.count_within(self, of: Type, value: Value, path: Str) -> Int {
-  if of.kind is :named(number) { return @count_within(@types[number], value, path) }
   var count = if of.path == path { 1 } else { 0 }
+  if of.kind is :named(number) { return count + @count_within(@types[number], value, path) }
   for at, part in value.parts { count += @count_within(of.part_type(value, at), part, path) }
   count
 }

@@ -40,7 +40,7 @@ fn reason(world: World, advised: Set<Text>, path: Str) -> Text {
 fn sizes(world: World, baseline: Set<Text>, advised: Set<Text>) -> List<Text> {
   var rows: List<Text> = ["type values size before size after"]
   for declared in world.types {
-    count = world.value_count(declared)
+    count = world.value_count(declared.path)
     values: Text = if count == 0 { "not sampled" } else { number(count) }
     before = number(world.size_of(declared, baseline))
     after = number(world.size_of(declared, advised))
