@@ -1,7 +1,6 @@
 # Notes
 
 ## Open questions
-- **Should a type that no sample holds keep its declared boxes?** By SPEC.md they go, since they save nothing. So `struct A(Box<[u8; 65536]>) struct B([Box<A>; 4096])` grows from 32 KB to 256 MB if only other types are sampled. The report shows both sizes, and calls the type "not sampled".
 - **What should "before" be, if the declared types are infinite?** Here it adds only boxes that they can't do without, on rarely used places. Nobody would write that for a large tangle of enums, where it can come to petabytes, and so overstate the saving.
 
 ## Rules that must always hold
@@ -11,6 +10,7 @@
 4. The totals that I'm shown are the exact sizes of my samples, laid out with all padding and allocation overhead.
 5. The revised declarations never take more memory than mine did, and differ from them only in their boxes.
 6. The boxes that I declared never get me worse advice than declaring none, and the advice never takes more memory than having no boxes.
+7. A box of mine that no sample uses stays where I wrote it, unless having it there would cost memory or not fit. One that stays without being needed or saving anything is never shown as recommended.
 
 ## Other rules
 - A run with no samples is refused.
@@ -18,7 +18,8 @@
 - If an `inline` mark is impossible, the command names the marks and recommends nothing.
 - Layout is C's, even though a compiler that reorders fields or hides tags in spare bits gets other sizes.
 - Each box is judged while the others stay. The search needn't find the least memory, or every group of boxes that would be better gone.
-- Between choices that take the same memory, the search prefers fewer hops, and then fewer boxes.
+- Between choices that take the same memory, the search prefers fewer hops, and then fewer boxes, except that unsampled boxes stay.
+- If there's room for only some of the unsampled boxes, the search chooses which stay. One that stays may end up inside a new box, if that saves memory.
 - A declared box on an inline field, on its variant, or on the item of its `Option` or array is an error in the input.
 - A value may take up to 2^56 bytes, or 2^31 with 4-byte pointers. A type that's larger as declared is reported and not repaired, and a box that keeps a type within that size isn't optional.
 - Infinite types are reported as too large if boxes on their cycles can't make them fit. Boxes elsewhere aren't tried. Nor is every choice tried on a cycle of empty structs through an `inline` array of length 0, so a huge array of one of those may be refused though it could fit.

@@ -46,6 +46,12 @@ enum Expr {
 A reason says what would happen if that box alone were inlined, so savings don't add up. Hops are
 the references followed in one walk over all of the samples.
 
+A box that you declared is *unsampled* if no sample has a value inside it, as when its variant never
+occurs or it's in a Vec that's always empty. It goes only if putting it back, with the rest of the
+advice unchanged, would take more memory or overflow the address space. Otherwise it stays where you
+wrote it. Its row says `keep box` if it's needed or saves bytes. If inlining it alone would leave the
+total unchanged, the row says `no advice` and `not sampled`, which isn't a recommendation.
+
 Name any number of sample files, or none to read standard input. The exit code is 1 if the types
 can't be laid out, as when an `inline` mark is impossible, 2 for bad input and 3 for lost output.
 
@@ -95,8 +101,10 @@ only given if the first three hold.
   by the marks that were written, and works out their reach by itself.
 - "Before" has every declared box, and as many more as the report says.
 - The total hasn't risen.
-- Each optional box saves at least a byte while the others stay, by the search's running total. That
-  total has to match the proved one for the final choice.
+- Each optional box that's recommended saves at least a byte while the others stay. A box with
+  `no advice` is unsampled and makes no difference, and an unsampled box that went would cost memory
+  or not fit. These go by the search's running total, which has to match the proved one for the final
+  choice.
 
 **Only tested,** against a model that shares no code with the program, and lays out random samples
 one value at a time:
@@ -105,6 +113,7 @@ one value at a time:
   compared with the model's.
 - That each saving is exact, and that a box is needed if it's said to break a cycle or to keep a type
   within the address space.
+- That the rules for unsampled boxes hold by the exact totals.
 - That the boxes you declared never get you worse advice than declaring none, so the advice never
   takes more memory than having no boxes would.
 - That an enum whose variants each hold one array gets the least memory that it could.

@@ -1,15 +1,16 @@
 // Runs the search, and checks its answer before anyone sees it.
 import ./costs { Measurement, Workload }
 import ./cycles
-import ./plan { Plan }
+import ./plan { Plan, Refusal }
 import ./rules
 import ./schema { Boxes, Schema, SlotId }
 import ./search
 
 pub type Saving = i128 where it > 0
 
-// What would happen if just this box were inlined.
-pub type Reason = breaks_cycle | limits_size | saves(bytes: Saving)
+// Why a box is there, going by what would happen if it alone were inlined. `not_sampled` isn't a
+// recommendation: the box was declared, and the samples say nothing for it or against it.
+pub type Reason = breaks_cycle | limits_size | saves(bytes: Saving) | not_sampled
 
 // `before` is of the `baseline`, which is the declared boxes plus `cycle_boxes` more that the types
 // needed for a size.
@@ -46,7 +47,13 @@ pub fn advise(workload: Workload) -> Advice {
 
   var reasons = Map<SlotId, Reason>()
   for id: SlotId, _ in workload.schema.slots {
-    if plan.boxes[id] { reasons[id] = justify(edit plan, id) }
+    if plan.boxes[id] {
+      reasons[id] = justify(edit plan, id)
+    } else if workload.is_unsampled_box(id)
+        and try_flip(edit plan, id) is (none, growth)
+        and growth <= 0 {
+      panic("the search removed an unsampled box that costs nothing")
+    }
   }
 
   after = workload.measure(plan.boxes) catch _ { panic("the search left a type without a size") }
@@ -119,14 +126,21 @@ fn is_variant_with_inline_field(schema: Schema, id: SlotId) -> Bool {
 }
 
 fn justify(edit plan: Plan, id: SlotId) -> Reason {
-  start = plan.checkpoint()
-  refusal = plan.flip(id)
-  growth = plan.score.bytes - start.score.bytes
-  plan.roll_back(start)
+  (refusal, growth) = try_flip(edit plan, id)
   match refusal {
     some(:infinite) => :breaks_cycle
     some(:oversized) => :limits_size
     some(:pinned) => panic("the search boxed an inline field")
+    none if growth == 0 and plan.workload.is_unsampled_box(id) => :not_sampled
     none => :saves(Saving.of(growth) else panic("the search kept a box that saves nothing"))
   }
+}
+
+// Why a slot can't be flipped, or else how many bytes that would add. The plan is left as it was.
+fn try_flip(edit plan: Plan, id: SlotId) -> (Refusal?, i128) {
+  start = plan.checkpoint()
+  refusal = plan.flip(id)
+  growth = plan.score.bytes - start.score.bytes
+  plan.roll_back(start)
+  (refusal, growth)
 }

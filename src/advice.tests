@@ -7,6 +7,7 @@ import ./worlds { Style, alike_world, random_boxes, random_world }
 test "each kind of reason is given" {
   expect advise(load("struct S(Option<S>)", "S = S(None)")).reasons.values() == [:breaks_cycle]
   expect advise(load("struct S(Option<u64>)", "S = S(None)")).reasons.values() == [:saves(8)]
+  expect advise(load("struct S(Vec<Box<u8>>)", "S = S([])")).reasons.values() == [:not_sampled]
   huge = "struct S(Box<T>) struct T(inline [u8; 999999999]) struct U(inline [S; 999999999])"
   expect advise(load(huge)).reasons.values() == [:limits_size]
 }
@@ -16,7 +17,7 @@ test "a box is only kept for the size limit if inlining it would pass that limit
   length = each(limit - 8, limit - 7)
   types = "struct S(inline u64, Box<[u8; {length}]>)"
   reasons = advise(load(types, machine: Machine { pointer_size })).reasons.values()
-  if 8 + length <= limit { expect reasons.is_empty() } else { expect reasons == [:limits_size] }
+  expect reasons == [if 8 + length <= limit { :not_sampled } else { :limits_size }]
 }
 
 test "the model agrees with the totals, and with the reason for every box" (seed: u32) {
@@ -47,8 +48,12 @@ test "the model agrees with the totals, and with the reason for every box" (seed
 
   expect advice.reasons.size == boxed.size
   for id, reason in advice.reasons {
-    without = boxed.difference(Set.of([workload.schema.slots[id].path]))
-    if world.has_sizes(without) {
+    path = workload.schema.slots[id].path
+    without = boxed.difference(Set.of([path]))
+    if reason is :not_sampled {
+      expect declared.has(path) and world.value_count(path) == 0
+      expect world.has_sizes(without) and world.usage(without) == usage
+    } else if world.has_sizes(without) {
       expect reason is :saves(bytes) and bytes == world.usage(without).bytes - usage.bytes
     } else if world.is_finite(without) {
       expect reason is :limits_size

@@ -13,6 +13,11 @@ pub data Measurement { layouts: Layouts, bytes: i128, hops: Int }
 
 pub type SizeError = infinite | oversized(NodeId)
 
+// Whether the programmer declared a box here, and no sample has a value inside it.
+pub fn Workload.is_unsampled_box(self, id: SlotId) -> Bool {
+  @schema.slots[id].mark is :boxed and @census.values[id] == 0
+}
+
 // Works everything out from scratch.
 pub fn Workload.measure(self, boxes: Boxes) -> Measurement {
   claim if succeeds { rules.is_exact(self, boxes, result) }

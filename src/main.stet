@@ -75,7 +75,6 @@ fn load(options: Options) -> Workload {
   if options.samples.is_empty() { parse_input(none, text => census.add(schema, machine, text)) }
   for file in options.samples { parse_input(file, text => census.add(schema, machine, text)) }
 
-  // With nothing to go by, every declared box would seem to be useless.
   if census.roots.items.all(count => count == 0) { fail bad_input("there are no samples") }
   Workload { schema, census, machine }
 }

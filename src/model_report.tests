@@ -17,7 +17,10 @@ pub fn comments(
 fn moves(world: World, declared: Set<Text>, advised: Set<Text>) -> List<Text> {
   var rows: List<Text> = ["place advice reason"]
   for path in world.free_paths() {
-    if advised.has(path) {
+    if advised.has(path) and changes_nothing(world, advised, path) {
+      expect declared.has(path) and world.value_count(path) == 0
+      rows.push("{path} no advice not sampled")
+    } else if advised.has(path) {
       move = if declared.has(path) { "keep box" } else { "box" }
       rows.push("{path} {move} {reason(world, advised, path)}")
     } else if declared.has(path) {
@@ -26,6 +29,11 @@ fn moves(world: World, declared: Set<Text>, advised: Set<Text>) -> List<Text> {
   }
 
   if rows.size == 1 { [] } else { rows }
+}
+
+fn changes_nothing(world: World, advised: Set<Text>, path: Str) -> Bool {
+  without = advised.difference(Set.of([path]))
+  world.has_sizes(without) and world.usage(without).bytes == world.usage(advised).bytes
 }
 
 fn reason(world: World, advised: Set<Text>, path: Str) -> Text {

@@ -3,7 +3,7 @@ import unicode { Align }
 import ./advice { Advice, Reason }
 import ./costs { Workload }
 import ./printer
-import ./schema { NodeId, Schema, SlotId }
+import ./schema { Mark, NodeId, Schema, SlotId }
 
 pub fn report_text(workload: Workload, advice: Advice) -> Text {
   sections = [
@@ -19,7 +19,7 @@ fn moves(schema: Schema, advice: Advice) -> Text {
   var rows = List<List<Text>>()
   for id: SlotId, slot in schema.slots {
     if advice.reasons.get(id) is some(reason) {
-      rows.push([slot.path, if slot.mark is :boxed { "keep box" } else { "box" }, explain(reason)])
+      rows.push([slot.path, verdict(slot.mark, reason), explain(reason)])
     } else if slot.mark is :boxed {
       rows.push([slot.path, "unbox", "a box here saves nothing"])
     }
@@ -28,12 +28,19 @@ fn moves(schema: Schema, advice: Advice) -> Text {
   comment_table(["place", "advice", "reason"], rows, [])
 }
 
+table verdict(mark: Mark, reason: Reason) -> Str {
+  _      | :not_sampled => "no advice"
+  :boxed | _            => "keep box"
+  _      | _            => "box"
+}
+
 fn explain(reason: Reason) -> Text {
   match reason {
     :breaks_cycle => "breaks a cycle"
     :limits_size => "keeps a type within the address space"
     :saves(1) => "saves 1 byte"
     :saves(bytes) => "saves {number(bytes)} bytes"
+    :not_sampled => "not sampled"
   }
 }
 

@@ -9,13 +9,17 @@ import ./schema { Boxes, NodeId, Schema, SlotId }
 // little, and it keeps the cost of a move from growing with the whole schema.
 const reach = 16
 
-// Afterward, inlining any one box would be refused, or would take more bytes.
-//
-// Declared boxes can hold each other in place, across more types than a move reaches. So this also
-// starts over without them, and takes that answer if it's better.
+// Afterward, inlining any one box would be refused, or would take more bytes. Only an unsampled box
+// may make no difference.
 pub fn improve(edit plan: Plan) {
   descend(edit plan)
+  start_over(edit plan)
+  restore_unsampled(edit plan)
+}
 
+// Declared boxes can hold each other in place, across more types than a move reaches. So this
+// searches without them, and takes that answer if it's better.
+fn start_over(edit plan: Plan) {
   slots = plan.workload.schema.slots
   if not slots.any(slot => slot.mark is :boxed) { return }
   var fresh = cycles.break_cycles(plan.workload, Boxes.filled(slots, false)) catch :oversized(_) {
@@ -24,6 +28,42 @@ pub fn improve(edit plan: Plan) {
 
   descend(edit fresh)
   if fresh.score < plan.score { plan = fresh }
+}
+
+// Puts back each unsampled box that costs no memory. This comes after the search, where such boxes
+// would hide the gains of those that have to go together.
+//
+// It ends, since a change lowers the bytes, or else puts a box back, or else lowers the score.
+fn restore_unsampled(edit plan: Plan) {
+  var unsampled = List<SlotId>(), others = List<SlotId>()
+  for id: SlotId, _ in plan.workload.schema.slots {
+    if plan.workload.is_unsampled_box(id) { unsampled.push(id) } else { others.push(id) }
+  }
+
+  if unsampled.all(id => plan.boxes[id]) { return }
+  loop {
+    before = copy plan.boxes
+    for id in unsampled {
+      box_unless_costly(edit plan, id)
+      plan.commit()
+    }
+
+    // A box that's back can leave another with nothing to do, as on a cycle that they share.
+    for id in others {
+      flip_if_better(edit plan, id)
+      plan.commit()
+    }
+
+    if plan.boxes == before { return }
+  }
+}
+
+// Gives a slot whichever state takes fewer bytes, and a box if they're the same.
+fn box_unless_costly(edit plan: Plan, id: SlotId) {
+  start = plan.checkpoint()
+  _ = plan.flip(id)
+  growth = plan.score.bytes - start.score.bytes
+  if growth > 0 or (growth == 0 and not plan.boxes[id]) { plan.roll_back(start) }
 }
 
 // Makes moves until none of them helps.
