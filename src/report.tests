@@ -5,7 +5,16 @@ import ./worlds { Style, random_boxes, random_world }
 test "the report reads back as the same types with the advised boxes, and needs no more advice" (
   seed: u32,
 ) {
-  world = random_world(seed, each(Style.all))
+  expect_final_advice(seed, each(Style.all))
+}
+
+test "no more advice is needed, even where putting unsampled boxes back leads to a gain" {
+  (seed, style) = each((10_437, Style.huge_32), (59_683, Style.plain), (110_491, Style.plain))
+  expect_final_advice(seed, style)
+}
+
+fn expect_final_advice(seed: Int, style: Style) {
+  world = random_world(seed, style)
   if not world.is_possible() { return }
 
   workload = load_world(world, random_boxes(world, seed))

@@ -14,7 +14,18 @@ const reach = 16
 pub fn improve(edit plan: Plan) {
   descend(edit plan)
   start_over(edit plan)
-  restore_unsampled(edit plan)
+  loop {
+    searched = copy plan.boxes
+    restore_unsampled(edit plan)
+    if plan.boxes == searched { return }
+
+    // The boxes that are back can lead to a gain that the search missed, which would otherwise only
+    // show when the advice was given back as input.
+    var further = copy plan
+    descend(edit further)
+    if (further.score.bytes, further.score.hops) == (plan.score.bytes, plan.score.hops) { return }
+    plan = further
+  }
 }
 
 // Declared boxes can hold each other in place, across more types than a move reaches. So this
