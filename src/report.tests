@@ -1,20 +1,27 @@
 import ./declarations
 import ./helpers { baseline, boxed_paths, load, load_world }
+import ./model { World }
 import ./worlds { Style, random_boxes, random_world }
 
 test "the report reads back as the same types with the advised boxes, and needs no more advice" (
   seed: u32,
 ) {
-  expect_final_advice(seed, each(Style.all))
+  expect_final_advice(random_world(seed, each(Style.all)), seed)
 }
 
 test "no more advice is needed, even where putting unsampled boxes back leads to a gain" {
   (seed, style) = each((10_437, Style.huge_32), (59_683, Style.plain), (110_491, Style.plain))
-  expect_final_advice(seed, style)
+  expect_final_advice(random_world(seed, style), seed)
 }
 
-fn expect_final_advice(seed: Int, style: Style) {
-  world = random_world(seed, style)
+test "no more advice is needed, even where another choice of boxes is just as good" {
+  (seed, style) = each((231_220, Style.huge_32), (504_142, Style.varied))
+  var world = random_world(seed, style)
+  world.samples.truncate(2)
+  expect_final_advice(world, seed)
+}
+
+fn expect_final_advice(world: World, seed: Int) {
   if not world.is_possible() { return }
 
   workload = load_world(world, random_boxes(world, seed))

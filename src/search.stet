@@ -1,5 +1,4 @@
-// Looks for boxes that lower the samples' memory. It only keeps a move that lowers the plan's
-// score, so it always ends.
+// Looks for boxes that lower the samples' memory. It never keeps a move that adds bytes.
 import ./cycles
 import ./layout { Layout }
 import ./plan { Checkpoint, Plan, Score }
@@ -12,19 +11,15 @@ const reach = 16
 // Afterward, inlining any one box would be refused, or would take more bytes. Only an unsampled box
 // may make no difference.
 pub fn improve(edit plan: Plan) {
+  given = copy plan
   descend(edit plan)
   start_over(edit plan)
-  loop {
-    searched = copy plan.boxes
-    restore_unsampled(edit plan)
-    if plan.boxes == searched { return }
+  restore_unsampled(edit plan)
 
-    // The boxes that are back can lead to a gain that the search missed, which would otherwise only
-    // show when the advice was given back as input.
-    var further = copy plan
-    descend(edit further)
-    if (further.score.bytes, further.score.hops) == (plan.score.bytes, plan.score.hops) { return }
-    plan = further
+  // Taking boxes out and putting them back can move others for no gain.
+  if plan.score == given.score and plan.boxes != given.boxes {
+    plan = given
+    settle(edit plan)
   }
 }
 
@@ -43,25 +38,35 @@ fn start_over(edit plan: Plan) {
 
 // Puts back each unsampled box that costs no memory. This comes after the search, where such boxes
 // would hide the gains of those that have to go together.
-//
-// It ends, since a change lowers the bytes, or else puts a box back, or else lowers the score.
 fn restore_unsampled(edit plan: Plan) {
-  var unsampled = List<SlotId>(), others = List<SlotId>()
-  for id: SlotId, _ in plan.workload.schema.slots {
-    if plan.workload.is_unsampled_box(id) { unsampled.push(id) } else { others.push(id) }
-  }
+  loop {
+    searched = copy plan.boxes
+    settle(edit plan)
+    if plan.boxes == searched { return }
 
-  if unsampled.all(id => plan.boxes[id]) { return }
+    // The boxes that are back can lead to a gain that the search missed, which would otherwise only
+    // show when the advice was given back as input.
+    var further = copy plan
+    descend(edit further)
+    if (further.score.bytes, further.score.hops) == (plan.score.bytes, plan.score.hops) { return }
+    plan = further
+  }
+}
+
+// Flips single slots until each unsampled box is there unless it costs memory, and every other box
+// earns its place. One that's put back can leave another with nothing to do, as on a shared cycle.
+//
+// It ends, since a flip lowers the bytes, or else puts an unsampled box back or removes another.
+fn settle(edit plan: Plan) {
   loop {
     before = copy plan.boxes
-    for id in unsampled {
-      box_unless_costly(edit plan, id)
-      plan.commit()
-    }
+    for id: SlotId, _ in plan.workload.schema.slots {
+      if plan.workload.is_unsampled_box(id) {
+        box_unless_costly(edit plan, id)
+      } else if plan.boxes[id] {
+        flip_if_better(edit plan, id)
+      }
 
-    // A box that's back can leave another with nothing to do, as on a cycle that they share.
-    for id in others {
-      flip_if_better(edit plan, id)
       plan.commit()
     }
 
@@ -77,7 +82,7 @@ fn box_unless_costly(edit plan: Plan, id: SlotId) {
   if growth > 0 or (growth == 0 and not plan.boxes[id]) { plan.roll_back(start) }
 }
 
-// Makes moves until none of them helps.
+// Makes moves until none of them lowers the plan's score.
 fn descend(edit plan: Plan) {
   loop {
     before = plan.score
