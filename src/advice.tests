@@ -1,5 +1,5 @@
 import ./costs { SizeError }
-import ./helpers { baseline, boxed_paths, load, load_world }
+import ./helpers { baseline, boxed_paths, load, load_world, starting_boxes }
 import ./layout { Machine }
 import ./model { World }
 import ./worlds { Style, alike_world, random_boxes, random_world }
@@ -30,7 +30,7 @@ test "the model agrees with the totals, and with the reason for every box" (seed
     return
   }
 
-  if baseline(workload) is none {
+  if starting_boxes(workload) is none {
     expect advise(workload) fails SizeError.oversized(_)
     return
   }
@@ -63,6 +63,20 @@ test "the model agrees with the totals, and with the reason for every box" (seed
   }
 }
 
+test "the comparison is with the types as they'd be boxed by hand, and they never do better" (
+  seed: u32,
+) {
+  world = random_world(seed, each(Style.all))
+  if not world.is_possible() { return }
+  declared = each(Set<Text>(), random_boxes(world, seed))
+  expected = baseline(world, declared) else return
+
+  workload = load_world(world, declared)
+  advice = advise(workload)
+  expect Set.of(boxed_paths(workload, advice.baseline)) == expected
+  expect advice.after.bytes <= advice.before.bytes == world.usage(expected).bytes
+}
+
 fn advised_boxes(world: World, declared: Set<Text>) -> Set<Text> {
   workload = load_world(world, declared)
   Set.of(boxed_paths(workload, advise(workload).boxes))
@@ -74,7 +88,7 @@ test "an unsampled box goes only if putting it back would take more memory, or n
   var world = random_world(seed, each(Style.all))
   if each(false, true) { world.samples.truncate(2) }  // This leaves most places unsampled.
   declared = random_boxes(world, seed)
-  if not world.is_possible() or baseline(load_world(world, declared)) is none { return }
+  if not world.is_possible() or starting_boxes(load_world(world, declared)) is none { return }
 
   advised = advised_boxes(world, declared)
   for path in declared.difference(advised) {
@@ -110,7 +124,7 @@ test "an enum of arrays gets the least memory, however many boxes have to move t
 // With no boxes declared, the advice is no worse than having none. So this also rules out any that
 // takes more memory than that.
 fn expect_no_harm(world: World, declared: Set<Text>) {
-  if [declared, Set()].any(boxed => baseline(load_world(world, boxed)) is none) { return }
+  if [declared, Set()].any(boxed => starting_boxes(load_world(world, boxed)) is none) { return }
   expect advised_bytes(world, declared) <= advised_bytes(world, Set())
 }
 

@@ -35,9 +35,17 @@ pub fn boxed_paths(workload: Workload, boxes: Boxes) -> List<Text> {
   paths
 }
 
-// The boxes of the report's "before", or none if a type is too large. No mark may be impossible.
+// The boxes that the search starts from, or none if a type is too large. No mark may be impossible.
 // cycles.tests compares both answers with the model.
-pub fn baseline(workload: Workload) -> Set<Text>? {
+pub fn starting_boxes(workload: Workload) -> Set<Text>? {
   plan = cycles.break_cycles(workload, workload.schema.declared_boxes()) catch _ { return none }
   Set.of(boxed_paths(workload, plan.boxes))
+}
+
+// The boxes that the report's "before" should have, or none if a type is too large.
+pub fn baseline(world: World, declared: Set<Text>) -> Set<Text>? {
+  needed = try starting_boxes(load_world(world, declared))
+  by_hand = world.boxed_by_hand(declared)
+  expect world.is_finite(by_hand)
+  if world.has_sizes(by_hand) { by_hand } else { needed }
 }

@@ -83,7 +83,7 @@ test "every number that's printed is the model's, for the declarations that are 
   if world.samples.is_empty() or not world.is_possible() { return }
   declared = random_boxes(world, seed)
   workload = load_world(world, declared)
-  before = baseline(workload) else return
+  before = baseline(world, declared) else return
 
   with_tool(() => {
     outcome = run_on(world, declared)

@@ -98,6 +98,16 @@ fn World.holds(self, of: Type, path: Str, names_left: Int, boxed: Set<Text>) -> 
   }
 }
 
+// The declared boxes, and one around each use of a type's name that's on a cycle and may be boxed.
+pub fn World.boxed_by_hand(self, declared: Set<Text>) -> Set<Text> {
+  free = @free_paths()
+  added = @places().filter(place => {
+    place.kind is :named(_) and free.has(place.path) and @is_on_cycle(place, declared)
+  })
+
+  declared.union(Set.of(added.map(place => place.path)))
+}
+
 // The paths that can be boxed without moving any part of an inline field out of its type.
 pub fn World.free_paths(self) -> List<Text> {
   @types.flat_map(declared => declared.parts.flat_map(part => free_paths(part)))

@@ -1,5 +1,5 @@
 import ./declarations
-import ./helpers { baseline, boxed_paths, load, load_world }
+import ./helpers { boxed_paths, load, load_world, starting_boxes }
 import ./model { World }
 import ./worlds { Style, random_boxes, random_world }
 
@@ -25,7 +25,7 @@ fn expect_final_advice(world: World, seed: Int) {
   if not world.is_possible() { return }
 
   workload = load_world(world, random_boxes(world, seed))
-  if baseline(workload) is none { return }
+  if starting_boxes(workload) is none { return }
   advised = advice.advise(workload)
   revised = load_world(world, Set.of(boxed_paths(workload, advised.boxes)))
   expect declarations.parse(report_text(workload, advised)) == revised.schema
