@@ -1,7 +1,7 @@
 # Notes
 
 ## Open questions
-- **What should "before" be, if the declared types are infinite?** Here it adds only boxes that they can't do without, on rarely used places. Nobody would write that for a large tangle of enums, where it can come to petabytes, and so overstate the saving.
+None.
 
 ## Rules that must always hold
 1. Every type that I get back has a finite size.
@@ -11,6 +11,7 @@
 5. The revised declarations never take more memory than mine did, and differ from them only in their boxes.
 6. The boxes that I declared never get me worse advice than declaring none, and the advice never takes more memory than having no boxes.
 7. A box of mine that no sample uses stays where I wrote it, unless having it there would cost memory or not fit. One that stays without being needed or saving anything is never shown as recommended.
+8. "Before" is the exact cost of my samples with my own boxes and those that README.md says are added on cycles, and "after" never takes more bytes.
 
 ## Other rules
 - A run with no samples is refused.

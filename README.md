@@ -38,9 +38,9 @@ enum Expr {
 
 // total           before  after  change
 // bytes            1,200    440    -760
-// reference hops       7      6      -1
+// reference hops      10      6      -4
 
-// As declared, some types were infinite, so "before" has 1 box added.
+// As declared, some types were infinite, so "before" has 2 boxes added.
 ```
 
 A reason says what would happen if that box alone were inlined, so savings don't add up. Hops are
@@ -51,6 +51,13 @@ occurs or it's in a Vec that's always empty. It goes only if putting it back, wi
 advice unchanged, would take more memory or overflow the address space. Otherwise it stays where you
 wrote it. Its row says `keep box` if it's needed or saves bytes. If inlining it alone would leave the
 total unchanged, the row says `no advice` and `not sampled`, which isn't a recommendation.
+
+If your types are infinite, "before" boxes them as you would by hand. It has a box directly around
+each use of a declared type's name that lies on a cycle, unless an `inline` mark forbids one there:
+`Add(Box<Expr>, Box<Expr>)`, `Option<Box<Node>>` or `[Box<Node>; 4]`. No cycle passes through a Vec
+or a declared box, so finite types gain none. The report's last line counts the added boxes, which
+needn't all be needed and don't count as declared. If they would overflow the address space,
+"before" adds only boxes that the types can't do without, on rarely used places.
 
 Name any number of sample files, or none to read standard input. The exit code is 1 if the types
 can't be laid out, as when an `inline` mark is impossible, 2 for bad input and 3 for lost output.
@@ -117,7 +124,7 @@ one value at a time:
 - That the boxes you declared never get you worse advice than declaring none, so the advice never
   takes more memory than having no boxes would.
 - That an enum whose variants each hold one array gets the least memory that it could.
-- That "before" adds no box that the types could do without.
+- That the boxes which "before" adds are the ones described above.
 - That marks are called impossible just when they are, and that the right ones are named.
 
 The random types have every scalar, enums of around 256 variants, and arrays near the limit on a

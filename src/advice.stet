@@ -12,8 +12,8 @@ pub type Saving = i128 where it > 0
 // recommendation: the box was declared, and the samples say nothing for it or against it.
 pub type Reason = breaks_cycle | limits_size | saves(bytes: Saving) | not_sampled
 
-// `before` is of the `baseline`, which is the declared boxes plus `cycle_boxes` more that the types
-// needed for a size.
+// `before` is of the `baseline`, which is the declared boxes plus `cycle_boxes` more that break
+// the cycles.
 pub data Advice {
   boxes: Boxes,
   reasons: Map<SlotId, Reason>,
@@ -39,8 +39,9 @@ pub fn advise(workload: Workload) -> Advice {
   groups = cycles.impossible_marks(workload.schema)
   if not groups.is_empty() { fail ImpossibleMarks { groups } }
 
-  var plan = cycles.break_cycles(workload, workload.schema.declared_boxes())
-  baseline = plan.boxes
+  declared = workload.schema.declared_boxes()
+  var plan = cycles.break_cycles(workload, declared)
+  baseline = cycles.box_by_hand(workload, declared)?.boxes else plan.boxes
   cycle_boxes = count_added(workload.schema, baseline)
   before = workload.measure(baseline)
   search.improve(edit plan)

@@ -77,6 +77,35 @@ test "the comparison is with the types as they'd be boxed by hand, and they neve
   expect advice.after.bytes <= advice.before.bytes == world.usage(expected).bytes
 }
 
+fn added_paths(types: Str) -> List<Text> {
+  workload = load(types)
+  declared = boxed_paths(workload, workload.schema.declared_boxes())
+  boxed_paths(workload, advise(workload).baseline).filter(path => not declared.has(path))
+}
+
+test "the comparison has a box directly around each name on a cycle" {
+  expect added_paths("struct N(Option<N>, [N; 4], [N; 0], Vec<N>, Box<[N; 2]>)")
+    == ["N.0.Some", "N.1[]", "N.2[]"]
+  expect added_paths(`enum E { S(S), inline E(E) } struct S(E)`) == ["E.S.0", "E.E.0", "S.0"]
+  expect added_paths("struct A(B, B) struct B(Box<A>)").is_empty()
+}
+
+test "the comparison has only the boxes that are needed, if one on each name wouldn't fit" {
+  most = (1 << 56) / 8
+  expect added_paths("struct A([B; 0]) struct B([A; {most}])") == ["A.0[]", "B.0[]"]
+  expect added_paths("struct A([B; 0]) struct B([A; {most + 1}])") == ["A.0[]"]
+}
+
+test "the advice is as good as boxing by hand where the search alone isn't, whatever's declared" {
+  first = each("A(T, Vec<T>)", "box A(T, Vec<T>)")
+  last = each("C(Option<u32>, T)", "box C(Option<u32>, T)")
+  values = "T = A(B([]), [C(None, A(B([]), []))]) T = C(Some(1), B([])) T = A(B([B([])]), [])"
+  advice = advise(load("enum T \{ {first}, B(Vec<T>), {last} }", values))
+
+  // By hand, a T takes 40 bytes. There are 3 samples, 5 boxes and 2 buffers of one item.
+  expect advice.after.bytes == 3 * 40 + 7 * 48
+}
+
 fn advised_boxes(world: World, declared: Set<Text>) -> Set<Text> {
   workload = load_world(world, declared)
   Set.of(boxed_paths(workload, advise(workload).boxes))

@@ -27,6 +27,21 @@ pub fn break_cycles(workload: Workload, take given: Boxes) -> Plan {
   plan
 }
 
+// Adds to the given boxes as a programmer would, around each use of a type's name that's on a
+// cycle. Returns none if a type is then too large. No mark may be impossible.
+//
+// That breaks every cycle, since a mark that pins such a use also pins its field and its variant.
+pub fn box_by_hand(workload: Workload, take given: Boxes) -> Plan? {
+  var boxes = given
+  _ = box_cyclic_slots(
+    workload.schema,
+    edit boxes,
+    slot => workload.schema.is_declared(slot.target),
+  )
+  plan = Plan.new(workload, boxes) catch :oversized(_) { return none }
+  plan
+}
+
 // Boxes slots on every cycle, so as to keep the types small, and returns them.
 //
 // That's all of them, unless a cycle passes through an array of length 0. A value on it may then be

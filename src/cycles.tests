@@ -82,7 +82,7 @@ test "the types come out finite, unless no boxes that respect the marks could do
   expect world.has_sizes(boxed) and Set.of(world.free_paths()).has_all(boxed)
   expect (boxed == declared) == world.is_finite(declared)
 
-  // These are the boxes of the report's "before", which a needless one would distort.
+  // The report's "before" falls back on these boxes, and a needless one would distort it.
   expect boxed.has_all(declared)
   for path in boxed.difference(declared) {
     expect not world.has_sizes(boxed.difference(Set.of([path])))

@@ -103,10 +103,12 @@ pub fn Schema.innermost_first(self, boxes: Boxes) -> List<u32>? {
   order
 }
 
+// Whether a type has a declaration of its own. A variant doesn't, though it may share one's name.
+pub fn Schema.is_declared(self, id: NodeId) -> Bool { @types.get(@nodes[id].name) == id }
+
 // Names a type in a message. A type that has no declaration is named for the slot that holds it.
 pub fn Schema.describe(self, id: NodeId) -> Str {
-  name = @nodes[id].name
-  if @types.get(name) == id { return name }
+  if @is_declared(id) { return @nodes[id].name }
   holder =
     @slots.first_where(slot => slot.target == id) else panic("a slot holds each unnamed type")
   holder.path

@@ -14,6 +14,7 @@ pub fn improve(edit plan: Plan) {
   given = copy plan
   descend(edit plan)
   start_over(edit plan)
+  match_hand_boxing(edit plan, plan.workload.schema.declared_boxes())
   restore_unsampled(edit plan)
 
   // Taking boxes out and putting them back can move others for no gain.
@@ -28,12 +29,19 @@ pub fn improve(edit plan: Plan) {
 fn start_over(edit plan: Plan) {
   slots = plan.workload.schema.slots
   if not slots.any(slot => slot.mark is :boxed) { return }
-  var fresh = cycles.break_cycles(plan.workload, Boxes.filled(slots, false)) catch :oversized(_) {
-    return
-  }
-
+  no_boxes = Boxes.filled(slots, false)
+  var fresh = cycles.break_cycles(plan.workload, no_boxes) catch :oversized(_) { return }
   descend(edit fresh)
+  match_hand_boxing(edit fresh, no_boxes)
   if fresh.score < plan.score { plan = fresh }
+}
+
+// Breaking the cycles by hand now and then beats the search, which then goes on from those boxes.
+fn match_hand_boxing(edit plan: Plan, take declared: Boxes) {
+  by_hand = cycles.box_by_hand(plan.workload, declared) else return
+  if by_hand.score >= plan.score { return }
+  plan = by_hand
+  descend(edit plan)
 }
 
 // Puts back each unsampled box that costs no memory. This comes after the search, where such boxes
