@@ -136,7 +136,9 @@ would save more if they were all taken away.
 
 Samples are read at about 100 MB a second, and may be any depth. Each file has to fit in memory. The
 search's time grows with the square of the declarations' size, or a little faster, and wide enums
-are the slowest. Types that declare a box are searched twice.
+are the slowest. Types that declare a box are searched twice, and may be searched again after
+unsampled boxes are put back. Few samples can be slower than many: the first row took a minute with
+declared boxes and no recursive variant sampled.
 
 | Recursive variants | Time |
 |-|-|

@@ -28,16 +28,14 @@ pub fn break_cycles(workload: Workload, take given: Boxes) -> Plan {
 }
 
 // Adds to the given boxes as a programmer would, around each use of a type's name that's on a
-// cycle. Returns none if a type is then too large. No mark may be impossible.
+// cycle. Returns none if there's no cycle, or a type would be too large. No mark may be impossible.
 //
 // That breaks every cycle, since a mark that pins such a use also pins its field and its variant.
 pub fn box_by_hand(workload: Workload, take given: Boxes) -> Plan? {
+  schema = workload.schema
   var boxes = given
-  _ = box_cyclic_slots(
-    workload.schema,
-    edit boxes,
-    slot => workload.schema.is_declared(slot.target),
-  )
+  added = box_cyclic_slots(schema, edit boxes, slot => schema.is_declared(slot.target))
+  if added.is_empty() { return none }
   plan = Plan.new(workload, boxes) catch :oversized(_) { return none }
   plan
 }

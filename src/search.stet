@@ -15,7 +15,7 @@ pub fn improve(edit plan: Plan) {
   descend(edit plan)
   start_over(edit plan)
   match_hand_boxing(edit plan, plan.workload.schema.declared_boxes())
-  restore_unsampled(edit plan)
+  restore_unsampled(edit plan, given.boxes)
 
   // Taking boxes out and putting them back can move others for no gain.
   if plan.score == given.score and plan.boxes != given.boxes {
@@ -45,12 +45,12 @@ fn match_hand_boxing(edit plan: Plan, take declared: Boxes) {
 }
 
 // Puts back each unsampled box that costs no memory. This comes after the search, where such boxes
-// would hide the gains of those that have to go together.
-fn restore_unsampled(edit plan: Plan) {
+// would hide the gains of those that have to go together. That search began with `given`.
+fn restore_unsampled(edit plan: Plan, given: Boxes) {
   loop {
     searched = copy plan.boxes
     settle(edit plan)
-    if plan.boxes == searched { return }
+    if plan.boxes == searched or plan.boxes == given { return }
 
     // The boxes that are back can lead to a gain that the search missed, which would otherwise only
     // show when the advice was given back as input.

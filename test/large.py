@@ -7,15 +7,19 @@ import subprocess
 import time
 
 
-def totals(label, types, samples):
-    """Returns the bytes before and after."""
+def report(label, types, samples):
     with open("types", "w") as file:
         file.write(types)
     start = time.monotonic()
     run = subprocess.run([os.environ["PROGRAM"], "types"], input=samples, text=True,
                          stdout=subprocess.PIPE, check=True, timeout=120)
     print(f"{label}: {time.monotonic() - start:.2f} s", flush=True)
-    row = re.search(r"^// bytes +([\d,]+) +([\d,]+)", run.stdout, re.MULTILINE)
+    return run.stdout
+
+
+def totals(label, types, samples):
+    """Returns the bytes before and after."""
+    row = re.search(r"^// bytes +([\d,]+) +([\d,]+)", report(label, types, samples), re.MULTILINE)
     return tuple(int(number.replace(",", "")) for number in row.groups())
 
 
@@ -40,6 +44,12 @@ def needless_boxes(width):
     variants = ", ".join(f"V{n}(Box<[u64; 8]>)" for n in range(width))
     samples = "".join(f"E = V{n}([1, 2, 3, 4, 5, 6, 7, 8])\n" for n in range(width))
     assert totals("needless boxes", f"enum E {{ {variants} }}", samples) == (96 * width, 72 * width)
+
+
+def unsampled_boxes(width):
+    variants = ", ".join(f"V{n}(u32, Box<[u64; {n % 40 + 2}]>)" for n in range(width))
+    text = report("unsampled boxes", f"enum E {{ Small, {variants} }}", "E = Small")
+    assert text.count("Box<") == text.count("no advice") == width
 
 
 def nested_types(depth):
@@ -77,6 +87,7 @@ deep_list(2_000_000)
 many_samples(3_000_000)
 wide_enum(2000)
 needless_boxes(2000)
+unsampled_boxes(2000)
 nested_types(2000)
 tangle(5, 200)
 tangle(500, 6)
