@@ -49,8 +49,8 @@ the references followed in one walk over all of the samples.
 A box that you declared is *unsampled* if no sample has a value inside it, as when its variant never
 occurs or it's in a Vec that's always empty. It goes only if putting it back, with the rest of the
 advice unchanged, would take more memory or overflow the address space. Otherwise it stays where you
-wrote it. Its row says `keep box` if it's needed or saves bytes. If inlining it alone would leave the
-total unchanged, the row says `no advice` and `not sampled`, which isn't a recommendation.
+wrote it. Its row says `keep box` if it's needed or saves bytes. If inlining it alone would leave
+the total unchanged, the row says `no advice` and `not sampled`, which isn't a recommendation.
 
 If your types are infinite, "before" boxes them as you would by hand. It has a box directly around
 each use of a declared type's name that lies on a cycle, unless an `inline` mark forbids one there:
@@ -110,8 +110,8 @@ only given if the first three hold.
 - The total hasn't risen.
 - Each optional box that's recommended saves at least a byte while the others stay. A box with
   `no advice` is unsampled and makes no difference, and an unsampled box that went would cost memory
-  or not fit. These go by the search's running total, which has to match the proved one for the final
-  choice.
+  or not fit. These go by the search's running total, which has to match the proved one for the
+  final choice.
 
 **Only tested,** against a model that shares no code with the program, and lays out random samples
 one value at a time:
@@ -124,25 +124,26 @@ one value at a time:
 - That the boxes you declared never get you worse advice than declaring none, so the advice never
   takes more memory than having no boxes would.
 - That an enum whose variants each hold one array gets the least memory that it could.
-- That the boxes which "before" adds are the ones described above.
+- That the boxes which "before" adds are the ones described above. Where those wouldn't fit, the
+  model only checks that each box that's added instead is needed.
 - That marks are called impossible just when they are, and that the right ones are named.
 
 The random types have every scalar, enums of around 256 variants, and arrays near the limit on a
 size. One set of types is also compared with a C compiler and glibc.
 
 **The search isn't exhaustive.** On 1,246 small random schemas it found the least possible memory
-for all but 6, where it was 1% to 68% over. On rare occasions, a few boxes that each save memory
+for all but 5, where it was 3% to 68% over. On rare occasions, a few boxes that each save memory
 would save more if they were all taken away.
 
 Samples are read at about 100 MB a second, and may be any depth. Each file has to fit in memory. The
 search's time grows with the square of the declarations' size, or a little faster, and wide enums
 are the slowest. Types that declare a box are searched twice, and may be searched again after
-unsampled boxes are put back. Few samples can be slower than many: the first row took a minute with
-declared boxes and no recursive variant sampled.
+unsampled boxes are put back.
 
 | Recursive variants | Time |
 |-|-|
 | 3,000 in small enums | 2 seconds |
+| 3,000 in small enums, with declared boxes that are all unsampled | 1 minute |
 | 9,000 in small enums | 15 seconds |
 | 3,000 in five enums | 30 seconds |
 | 1,000 in one enum, each with a struct of its own | 10 seconds |

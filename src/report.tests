@@ -263,7 +263,10 @@ test "the comparison adds no box off a cycle, in a Vec or on an inline field" {
     struct Node { span: Span, inline link: Link, kids: Vec<Node> }
     struct Link { next: Option<Node> }
     `
-  values = `Node = Node { span: Span(1, 2), link: Link { next: Some(Node { span: Span(3, 4), link: Link { next: None }, kids: [] }) }, kids: [] }`
+  values = `
+    Node = Node { span: Span(1, 2), link: Link { next:
+      Some(Node { span: Span(3, 4), link: Link { next: None }, kids: [] }) }, kids: [] }
+    `
   expected = `
     struct Span(u32, u32);
 
