@@ -6,24 +6,29 @@ None.
 ## Rules that must always hold
 1. Every type that I get back has a finite size.
 2. A field that I marked inline stays inline, or I'm told that it's impossible, and I'm only told so when it is.
-3. A box that my types could do without is recommended only if my samples would take more memory without it.
-4. The totals that I'm shown are the exact sizes of my samples, laid out with all padding and allocation overhead.
+3. A box that my types could do without is recommended only if my samples would take more memory without it, under the layout that I chose.
+4. The totals that I'm shown are the exact sizes of my samples, under the layout that I chose, with all padding and allocation overhead.
 5. The revised declarations never take more memory than mine did, and differ from them only in their boxes.
 6. The boxes that I declared never get me worse advice than declaring none, and the advice never takes more memory than having no boxes.
 7. A box of mine that no sample uses stays where I wrote it, unless having it there would cost memory or not fit. One that stays without being needed or saving anything is never shown as recommended.
 8. "Before" is the exact cost of my samples with my own boxes and those that README.md says are added on cycles, and "after" never takes more bytes.
+9. With the same boxes, no type is larger under `--layout rust` than under `--layout c`.
+10. Under `--layout rust`, with the same boxes, reordering fields changes no size, unless they're a `#[repr(C)]` struct's.
 
 ## Other rules
 - A run with no samples is refused.
 - An `inline` field stays in the bytes of the type that declares it, so its variant isn't boxed either, and nor is what its `Option` or array holds. A named type that it holds may still have boxes of its own.
 - If an `inline` mark is impossible, the command names the marks and recommends nothing.
-- Layout is C's, even though a compiler that reorders fields or hides tags in spare bits gets other sizes.
+- Every size, saving and size limit goes by the chosen layout, "before" included. README.md's rules define `--layout rust`, even where the real compiler gets another size.
+- Under `--layout rust`, a variant of one field gets any new box on that field, and a variant of none gets no new box. A `box` that was declared on either may stay.
+- Under `--layout rust`, the search tries boxes that gain only by letting a tag hide, even on a value no larger than a pointer.
+- `#[repr(C)]` may have spaces between its tokens. Anywhere but directly before a struct, as when it's doubled or in the samples, it's bad input, and the message names it. Other attributes are refused.
 - Each box is judged while the others stay. The search needn't find the least memory, or every group of boxes that would be better gone.
 - Between choices that take the same memory, the search prefers fewer hops, and then fewer boxes, except that unsampled boxes stay.
 - If there's room for only some of the unsampled boxes, the search chooses which stay. One that stays may end up inside a new box, if that saves memory.
 - A declared box on an inline field, on its variant, or on the item of its `Option` or array is an error in the input.
 - A value may take up to 2^56 bytes, or 2^31 with 4-byte pointers. A type that's larger as declared is reported and not repaired, and a box that keeps a type within that size isn't optional.
 - Infinite types are reported as too large if boxes on their cycles can't make them fit. Boxes elsewhere aren't tried. Nor is every choice tried on a cycle of empty structs through an `inline` array of length 0, so a huge array of one of those may be refused though it could fit.
-- An array of length 0 still contains its item type, so it can be part of a cycle. A box of a value of size 0 still takes a block.
+- An array of length 0 still contains its item type, so it can be part of a cycle. Under `--layout c`, a box of a value of size 0 still takes a block.
 - An enum needs at least one variant, `Box<Box<T>>` is refused, and one field's type may nest 256 deep.
 - The revised declarations don't keep the comments or the spacing of the input.
