@@ -20,7 +20,12 @@ data Place { owner: NodeId, name: Text = "", path: Text, mark: Mark }
 pub fn parse(text: Str) -> Schema {
   var parser = Parser { input: tokens.scanner(text) }
   while parser.input.skip_to_token() is not none {
-    parser.declaration() catch TooDeep(_) { fail parser.input.error("this type nests too deeply") }
+    parser.declaration() catch e {
+      fail match e {
+        TooDeep(_) => parser.input.error("this type nests too deeply")
+        scan.ParseError(error) => tokens.blame_repr_c(parser.input, error)
+      }
+    }
   }
 
   for name, mention in parser.mentions {
@@ -37,6 +42,7 @@ fn is_built_in(name: Str) -> Bool {
 }
 
 fn Parser.declaration(edit self) {
+  is_repr_c = @eat_struct_mark()
   is_enum = @input.eat_keyword("enum", name_bytes)
   if not is_enum and not @input.eat_keyword("struct", name_bytes) {
     fail @input.error("expected `struct` or `enum`")
@@ -50,8 +56,19 @@ fn Parser.declaration(edit self) {
 
   node = @named_node(name, start)
   @schema.types[name] = node
+  @schema.nodes[node].is_repr_c = is_repr_c
   if is_enum { @variants(node, name) } else { @fields(node, name) }
   _ = @input.eat_token(";")
+}
+
+// Consumes `#[repr(C)]` if a struct follows.
+fn Parser.eat_struct_mark(edit self) -> Bool {
+  var ahead = copy @input
+  if not tokens.eat_repr_c(edit ahead) { return false }
+  after_mark = ahead
+  is_mark = ahead.eat_keyword("struct", name_bytes)
+  if is_mark { @input = after_mark }
+  is_mark
 }
 
 fn Parser.variants(edit self, owner: NodeId, owner_path: Str) {

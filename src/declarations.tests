@@ -50,3 +50,31 @@ test "a box that contradicts an inline mark is refused" {
   expect problem("struct S(inline [Box<u8>; 2])") == "1:18: S.0[] can't be both inline and boxed"
   expect problem(`enum E { box A(inline u8) }`) == "1:10: E.A is boxed, but has an inline field"
 }
+
+const misplaced = "`#[repr(C)]` can only come directly before a struct's declaration"
+
+test "`#[repr(C)]` is refused by name, anywhere but before a struct" {
+  text = `struct S { inline a : [ u8 ; 2 ] , b : Box < Vec < E > > } `
+    + `enum E { A , box B ( u8 ) , inline C } struct T ( inline S ) ; struct U ;`
+  words = text.words().list()
+  at = each(0..=words.size)
+  before = words[..at].join(" ")
+  expected: Text = if words.get(at) == "struct" {
+    "accepted"
+  } else {
+    "1:{before.size + 2}: {misplaced}"
+  }
+
+  expect problem("{before} #[repr(C)] {words[at..].join(" ")}") == expected
+}
+
+test "`#[repr(C)]` can't be doubled, and isn't blamed for a mistake beside it" {
+  expect problem("#[repr(C)] #[repr(C)] struct S;") == "1:1: {misplaced}"
+  expect problem("struct u8 #[repr(C)] struct S;") == "1:8: there's already a type named u8"
+}
+
+test "other attributes are refused" {
+  attribute =
+    each("#[derive(Debug)]", "#[repr(u8)]", "#[repr(c)]", "#[repr(C, packed)]", "#[repr(C)")
+  expect problem("{attribute} struct S;") == "1:1: expected `struct` or `enum`"
+}

@@ -139,6 +139,10 @@ test "bad input is reported" with scenarios {
     expect run_command("types", input: [0xff]) == refusal(2, "standard input: this isn't UTF-8")
     expect run_command("types", input: "\nEvent = Key(1)")
       == refusal(2, "standard input:2:13: expected a value of type char")
+    expect run_command("types", input: "#[repr(C)] Event = Key('a')") == refusal(
+      2,
+      "standard input:1:1: `#[repr(C)]` can only come directly before a struct's declaration",
+    )
   })
 }
 

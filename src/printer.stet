@@ -13,10 +13,11 @@ fn Printer.declaration(self, node: Node) -> Text {
     return block("enum {node.name}", node.slots.map(id => @variant(id)))
   }
 
+  heading = "{if node.is_repr_c { "#[repr(C)]\n" } else { "" }}struct {node.name}"
   fields = @fields(node)
-  if fields.is_empty() { return "struct {node.name};\n" }
-  if node.shape is :tuple { return "struct {node.name}({fields.join(", ")});\n" }
-  block("struct {node.name}", fields)
+  if fields.is_empty() { return "{heading};\n" }
+  if node.shape is :tuple { return "{heading}({fields.join(", ")});\n" }
+  block(heading, fields)
 }
 
 fn block(heading: Str, items: [Text]) -> Text {

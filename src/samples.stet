@@ -29,7 +29,9 @@ pub fn Census.add(edit self, schema: Schema, machine: Machine, text: Str) {
     variants: variants_by_name(schema),
   }
 
-  while reader.input.skip_to_token() is not none { reader.sample(edit self) }
+  while reader.input.skip_to_token() is not none {
+    reader.sample(edit self) catch e { fail tokens.blame_repr_c(reader.input, e) }
+  }
 }
 
 // `open` stands in for recursion, since a linked list is as deep as it's long.

@@ -45,7 +45,7 @@ pub type Shape =
   | vector
 
 // `name` is the word that a sample of this type begins with. It's empty for the built-in types.
-pub data Node { name: Text, shape: Shape, slots: List<SlotId> = [] }
+pub data Node { name: Text, shape: Shape, slots: List<SlotId> = [], is_repr_c: Bool = false }
 
 // What the declarations say about a slot.
 pub table Mark   | is_pinned: Bool {

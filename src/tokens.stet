@@ -1,5 +1,5 @@
 // The syntax that declarations and samples share.
-import scan { Scanner }
+import scan { ParseError, Scanner }
 
 const name_start = ascii_set_where(c => c is 'a'..='z' | 'A'..='Z' | '_')
 pub const name_bytes = ascii_set_where(c => c is 'a'..='z' | 'A'..='Z' | '0'..='9' | '_')
@@ -32,4 +32,25 @@ pub fn next_item(edit input: Scanner, close: Str, is_first: Bool) -> Bool {
   if input.eat_token(close) { return false }
   if not is_first and not has_comma { fail input.error("expected `,` or `{close}`") }
   true
+}
+
+// Consumes all of `#[repr(C)]`, or nothing.
+pub fn eat_repr_c(edit input: Scanner) -> Bool {
+  var ahead = input
+  for token in ["#", "[", "repr", "(", "C", ")", "]"] {
+    if not ahead.eat_token(token) { return false }
+  }
+
+  input = ahead
+  true
+}
+
+// Rewords an error if it's about a `#[repr(C)]`, at which `input` has stopped.
+pub fn blame_repr_c(input: Scanner, take error: ParseError) -> ParseError {
+  var ahead = input
+  if error.offset < input.offset() or not eat_repr_c(edit ahead) { return error }
+  ParseError {
+    ..error,
+    message: "`#[repr(C)]` can only come directly before a struct's declaration",
+  }
 }
