@@ -1,8 +1,9 @@
 // What a choice of boxes costs: the layout of each type, and the memory of the samples.
 import ./layout { Layout, Machine, Oversized }
 import ./rules { extent_of }
+import ./rust_layout
 import ./samples { Census }
-import ./schema { Boxes, NodeId, Schema, SlotId }
+import ./schema { Boxes, Node, NodeId, Schema, SlotId }
 
 pub data Workload { schema: Schema, census: Census, machine: Machine }
 
@@ -111,6 +112,30 @@ pub fn Workload.lay_out(self, id: NodeId, boxes: Boxes, layouts: Layouts) -> Lay
   }
 
   node = @schema.nodes[id]
+  whole = match @machine.convention {
+    :c => @as_in_c(node, boxes, layouts)
+    :rust => @as_in_rust(node, boxes, layouts)
+  }
+
+  if whole.size > @machine.max_size() { fail Oversized {} }
+  whole
+}
+
+fn Workload.as_in_rust(self, node: Node, boxes: Boxes, layouts: Layouts) -> Layout {
+  pointer = rust_layout.pointer(@machine)
+  parts = node.slots.map(id => if boxes[id] { pointer } else { layouts[@schema.slots[id].target] })
+  match node.shape {
+    :scalar(scalar) => rust_layout.scalar(scalar, @machine)
+    :string | :vector => rust_layout.vector(@machine)
+    :record | :tuple if node.is_repr_c => rust_layout.repr_c(parts)
+    :record | :tuple => rust_layout.reordered(parts)
+    :choice => rust_layout.choice(parts)
+    :option => rust_layout.option(parts[0])
+    :array(length) => rust_layout.array(parts[0], length)
+  }
+}
+
+fn Workload.as_in_c(self, node: Node, boxes: Boxes, layouts: Layouts) -> Layout {
   unpadded = match node.shape {
     :scalar(scalar) => Layout {
       size: scalar.size_on(@machine),
@@ -124,9 +149,7 @@ pub fn Workload.lay_out(self, id: NodeId, boxes: Boxes, layouts: Layouts) -> Lay
     :array(length) => @stored(node.slots[0], boxes, layouts).repeated(length)
   }
 
-  whole = unpadded.padded()
-  if whole.size > @machine.max_size() { fail Oversized {} }
-  whole
+  unpadded.padded()
 }
 
 fn Workload.in_sequence(self, fields: [SlotId], boxes: Boxes, layouts: Layouts) -> Layout {

@@ -1,6 +1,6 @@
 import ./helpers { load, load_world }
 import ./model { Primitive }
-import ./worlds { Style, random_boxes, random_world }
+import ./worlds { each_world, random_boxes }
 
 fn as_declared(workload: Workload) -> Measurement {
   workload.measure(workload.schema.declared_boxes())
@@ -77,13 +77,15 @@ test "a total may be too large for 64 bits" {
 }
 
 test "the totals are those of the samples, laid out one value at a time" (seed: u32) {
-  world = random_world(seed, each(Style.all))
+  world = each_world(seed)
   boxed = random_boxes(world, seed)
   workload = load_world(world, boxed)
   if world.has_sizes(boxed) {
     measured = as_declared(workload)
     usage = world.usage(boxed)
     expect measured.bytes == usage.bytes and measured.hops == usage.hops
+    expect workload.schema.types.values().map(id => Int(measured.layouts[id].size))
+      == world.types.map(declared => world.size_of(declared, boxed))
   } else if world.is_finite(boxed) {
     expect as_declared(workload) fails SizeError.oversized(id) and world.places().any(place => {
       place.path == workload.schema.describe(id) and not world.fits(place, boxed)

@@ -21,6 +21,7 @@ pub fn load_world(world: World, boxed: Set<Text>) -> Workload {
     header: u32(world.header),
     granule: u32(world.granule),
     min_block: u32(world.min_block),
+    convention: if world.is_rust { :rust } else { :c },
   }
 
   load(worlds.types_text(world, boxed), worlds.samples_text(world), machine)

@@ -1,10 +1,20 @@
-// The arithmetic of sizes, padding and allocations. Values are laid out as C would lay them out.
+// The arithmetic of sizes, padding and allocations. Values are laid out as C would lay them out,
+// and rust_layout builds on that.
 
 pub type Alignment = Int where it == 1 or it == 2 or it == 4 or it == 8 or it == 16
 pub type PointerSize = Int where it == 4 or it == 8, "must be 4 or 8"
 pub type Granule = u32 where it >= 1, "must be at least 1"
 
-pub data Layout { size: Size, alignment: Alignment }
+// Whose rules the values are laid out by.
+pub type Convention = c | rust
+
+// Values that `width` of a type's bytes never hold, and that could stand for an enum's variants.
+pub data Spare { count: u64, width: u8 }
+
+pub const no_spare = Spare { count: 0, width: 0 }
+
+// Only Rust's rules set the last two. `padding` is what a variant's size was rounded up by.
+pub data Layout { size: Size, alignment: Alignment, spare: Spare = no_spare, padding: u8 = 0 }
 
 // The failure for a value that no address space could hold.
 pub data Oversized {}
@@ -17,6 +27,7 @@ pub data Machine {
   header: u32 = 8,
   granule: Granule = 16,
   min_block: u32 = 32,
+  convention: Convention = :c,
 }
 
 // The first multiple of `alignment` at or after `offset`.

@@ -1,5 +1,6 @@
 // A slow, plain model of the layout rules, which keeps every value as a tree and pads a byte at a
 // time. It shares no code with the program. A choice of boxes is a set of paths.
+import ./model_rust
 
 // A size of none is a pointer's. Each example is a value that a narrower type couldn't hold.
 pub table Primitive | size: Int? | example: Str {
@@ -38,6 +39,7 @@ pub data Type {
   path: Text,
   kind: Kind,
   is_inline: Bool = false,
+  is_repr_c: Bool = false,
   parts: List<Type> = [],
 }
 
@@ -53,6 +55,7 @@ pub data World {
   header: Int,
   granule: Int,
   min_block: Int,
+  is_rust: Bool = false,
 }
 
 pub fn World.is_finite(self, boxed: Set<Text>) -> Bool {
@@ -140,14 +143,14 @@ fn with_marks(of: Type, paths: [Text]) -> Type {
 // Whether some boxes that respect the marks make every type finite.
 pub fn World.is_possible(self) -> Bool { @is_finite(Set.of(@free_paths())) }
 
-fn pad(offset: Int, multiple: Int) -> Int {
+pub fn pad(offset: Int, multiple: Int) -> Int {
   var padded = offset
   while padded % multiple != 0 { padded += 1 }
   padded
 }
 
 // Layouts are pairs of a size and an alignment.
-fn c_struct(fields: [(Int, Int)]) -> (Int, Int) {
+pub fn c_struct(fields: [(Int, Int)]) -> (Int, Int) {
   var end = 0, strictest = 1
   for (size, alignment) in fields {
     end = pad(end, alignment) + size
@@ -162,7 +165,7 @@ fn c_union(members: [(Int, Int)]) -> (Int, Int) {
   (pad(members.map(member => member.0).max() else 0, strictest), strictest)
 }
 
-fn c_tag(variant_count: Int) -> (Int, Int) {
+pub fn c_tag(variant_count: Int) -> (Int, Int) {
   var size = 1
   while 1 << (8 * size) < variant_count { size *= 2 }
   (size, size)
@@ -172,9 +175,18 @@ fn World.stored(self, of: Type, boxed: Set<Text>) -> (Int, Int) {
   if boxed.has(of.path) { (@pointer_size, @pointer_size) } else { @layout(of, boxed) }
 }
 
+pub fn World.size_limit(self) -> Int {
+  if @pointer_size == 4 { 1 << 31 } else { 1 << 56 }
+}
+
 fn World.layout(self, of: Type, boxed: Set<Text>) -> (Int, Int) {
+  if @is_rust {
+    form = model_rust.form(self, of, boxed)
+    return (form.size, form.alignment)
+  }
+
   (size, alignment) = @unlimited_layout(of, boxed)
-  if size > if @pointer_size == 4 { 1 << 31 } else { 1 << 56 } { fail TooLarge {} }
+  if size > @size_limit() { fail TooLarge {} }
   (size, alignment)
 }
 

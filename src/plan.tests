@@ -1,7 +1,7 @@
 import random
 import ./costs { SizeError }
 import ./helpers { load, load_world }
-import ./worlds { Style, random_world }
+import ./worlds { each_world }
 
 fn flip_first(types: Str) -> Refusal? {
   workload = load(types)
@@ -42,7 +42,7 @@ test "fewer bytes come first, then fewer hops, and then fewer boxes" {
 }
 
 test "after any moves and rollbacks, a plan agrees with one made from scratch" (seed: u32) {
-  world = random_world(seed, each(Style.all))
+  world = each_world(seed)
   all_boxed = Set.of(world.free_paths())
   workload = load_world(world, all_boxed)
   schema = workload.schema

@@ -8,10 +8,16 @@ pub type Style =
   | wide     // is varied, and its first type is an enum that may just outgrow a one-byte tag
   | huge_32  // is varied, and has arrays that come near the limit on a size with 4-byte pointers
   | huge_64  // is the same with 8-byte pointers
+  | layered  // has no cycles, and scalars that often decide whether a tag can hide
 
 fn Style.is_huge(self) -> Bool { self is :huge_32 | :huge_64 }
 
-type Maker { rng: Rng, style: Style, type_count: Int, inline_chance: F64 }
+type Maker { rng: Rng, style: Style, type_count: Int, inline_chance: F64, types_begun: Int = 0 }
+
+// A test that calls this runs for each style, under each layout.
+pub fn each_world(seed: Int) -> World {
+  World { ..random_world(seed, each(Style.all)), is_rust: each(false, true) }
+}
 
 pub fn random_world(seed: Int, style: Style) -> World {
   var rng = random.new(seed)
@@ -22,7 +28,11 @@ pub fn random_world(seed: Int, style: Style) -> World {
     rng: random.stream(seed, 1),
   }
 
-  types = List.filled_by(maker.type_count, number => maker.declaration("T{number}"))
+  var types = List.filled_by(maker.type_count, number => maker.declaration("T{number}"))
+  var marks = random.stream(seed, 3)
+  for edit declared in types {
+    declared.is_repr_c = declared.kind is not :choice and marks.chance(0.3)
+  }
 
   var samples = List<Sample>()
   for _ in 0..rng.below(40) {
@@ -123,6 +133,7 @@ fn skewed(edit rng: Rng, count: Int) -> Int {
 }
 
 fn Maker.declaration(edit self, name: Str) -> Type {
+  @types_begun += 1
   if @style is :wide and name == "T0" { return @wide_enum(name) }
   if @rng.chance(0.4) { return @fields(name, name) }
   parts = List.filled_by(1 + @rng.below(4), at => {
@@ -163,6 +174,7 @@ fn Maker.field_type(edit self, path: Str) -> Type {
   kind: Kind = match @rng.below(choices) {
     0..=3 => :primitive(@primitive())
     4 => :string
+    5..=7 if @style is :layered => @later_type()
     5..=7 => :named(@rng.below(@type_count))
     8 | 9 => :option
     11 => :vector
@@ -178,6 +190,11 @@ fn Maker.field_type(edit self, path: Str) -> Type {
   Type { name: "", path, kind, parts }
 }
 
+fn Maker.later_type(edit self) -> Kind {
+  if @types_begun == @type_count { return :primitive(@primitive()) }
+  :named(@types_begun + @rng.below(@type_count - @types_begun))
+}
+
 const longest_sampled_array = 6
 
 // A huge array is just about as long as could fit, if its items had some common size.
@@ -191,6 +208,10 @@ fn Maker.array_length(edit self) -> Int {
 fn Maker.primitive(edit self) -> Primitive {
   if @style is :plain {
     return [Primitive.u8, :u16, :u32, :u64, :u128][@rng.below(5)]
+  }
+
+  if @style is :layered {
+    return [Primitive.bool, :char, :u8, :u64, :usize, :u128][@rng.below(6)]
   }
 
   Primitive.all[@rng.below(Primitive.all.size)]
@@ -238,7 +259,8 @@ pub fn types_text(world: World, boxed: Set<Text>) -> Text {
 }
 
 fn declaration_text(declared: Type, boxed: Set<Text>) -> Text {
-  "{if declared.kind is :choice { "enum" } else { "struct" }} {type_text(declared, boxed)}"
+  mark = if declared.is_repr_c { "#[repr(C)] " } else { "" }
+  "{mark}{if declared.kind is :choice { "enum" } else { "struct" }} {type_text(declared, boxed)}"
 }
 
 fn type_text(of: Type, boxed: Set<Text>) -> Text {
