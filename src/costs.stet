@@ -25,7 +25,7 @@ pub fn Workload.measure(self, boxes: Boxes) -> Measurement {
   claim if fails :oversized(_) { not rules.can_be_laid_out(self, boxes) }
 
   layouts = @lay_out_all(boxes)
-  Measurement { layouts, bytes: @total_bytes(boxes, layouts), hops: @total_hops(boxes) }
+  Measurement { layouts, bytes: @total_bytes(boxes, layouts), hops: @total_hops(boxes, layouts) }
 }
 
 fn Workload.lay_out_all(self, boxes: Boxes) -> Layouts {
@@ -80,23 +80,22 @@ fn Workload.total_bytes(self, boxes: Boxes, layouts: Layouts) -> i128 {
   bytes
 }
 
-fn Workload.total_hops(self, boxes: Boxes) -> Int {
-  claim result == rules.total_hops(self, boxes)
+fn Workload.total_hops(self, boxes: Boxes, layouts: Layouts) -> Int {
+  claim result == rules.total_hops(self, boxes, layouts)
 
   var hops = 0
-  for id: NodeId, _ in @schema.nodes {
-    invariant hops == range_list(0, Int(id)).sum(at => rules.buffer_count(self, at))
+  for id: NodeId, node in @schema.nodes {
+    invariant hops == range_list(0, Int(id)).sum(at => rules.node_hops(self, at))
 
-    hops += @buffer_count(id)
+    if node.shape is :string { hops += @buffer_count(id) }
   }
 
-  spec buffers = hops
-  for id: SlotId, _ in @schema.slots {
+  spec of_nodes = hops
+  for id: SlotId, slot in @schema.slots {
     invariant hops
-      == buffers
-        + range_list(0, Int(id)).sum(at => rules.box_count(self, boxes, SlotId(u32.wrap(at))))
+      == of_nodes + range_list(0, Int(id)).sum(at => rules.slot_hops(self, boxes, layouts, at))
 
-    if boxes[id] { hops += @census.values[id] }
+    hops += @hops(id, boxes[id], layouts[slot.target])
   }
 
   hops
@@ -195,11 +194,25 @@ pub fn Workload.root_bytes(self, id: NodeId, root: Layout) -> i128 {
 pub fn Workload.heap_bytes(self, slot: SlotId, is_boxed: Bool, value: Layout) -> i128 {
   claim result == rules.heap_bytes(self, slot, is_boxed, value.size)
 
-  box_bytes = if is_boxed { @census.values[slot] * @machine.block_size(value.size) } else { 0 }
+  has_blocks = is_boxed and @machine.allocates(value.size)
+  box_bytes = if has_blocks { @census.values[slot] * @machine.block_size(value.size) } else { 0 }
   if @schema.is_embedded(slot) { return box_bytes }
 
   item_size = if is_boxed { @machine.pointer_size } else { value.size }
+  if not @machine.allocates(item_size) { return box_bytes }
   box_bytes + @buffer_bytes(@schema.slots[slot].owner, item_size)
+}
+
+// Each block that `heap_bytes` counts takes one hop to reach.
+pub fn Workload.hops(self, slot: SlotId, is_boxed: Bool, value: Layout) -> Int {
+  claim result == rules.hops(self, slot, is_boxed, value.size)
+
+  box_hops = if is_boxed and @machine.allocates(value.size) { @census.values[slot] } else { 0 }
+  if @schema.is_embedded(slot) or not (is_boxed or @machine.allocates(value.size)) {
+    return box_hops
+  }
+
+  box_hops + @buffer_count(@schema.slots[slot].owner)
 }
 
 // An empty Vec or String has no buffer.

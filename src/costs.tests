@@ -71,6 +71,13 @@ test "a total has each root, box and buffer" {
   expect measured.hops == 1 + 1 + 6
 }
 
+test "under Rust's layout alone, contents of 0 bytes cost no block and no hop" {
+  (convention, blocks) = each((layout.Convention.c, 5), (layout.Convention.rust, 1))
+  types = "struct S(Box<U>, Vec<U>, Vec<Box<U>>) struct U"
+  measured = as_declared(load(types, "S = S(U, [U], [U, U])", Machine { convention }))
+  expect measured.bytes == 56 + 32 * blocks and measured.hops == blocks
+}
+
 test "a total may be too large for 64 bits" {
   workload = load("struct S(Option<[u8; 9999999999999999]>)", "S = S(None) ".repeat(2000))
   expect "{as_declared(workload).bytes}" == "20000000000000000000"

@@ -104,6 +104,9 @@ pub fn Machine.max_size(self) -> Size {
   if @pointer_size == 4 { 1 << 31 } else { 1 << 56 }
 }
 
+// Whether a box or a Vec gets a block, if its value or each of its items has this size.
+pub fn Machine.allocates(self, size: Size) -> Bool { size > 0 or @convention is :c }
+
 // The memory that the allocator uses up when it's asked for `size` bytes.
 pub fn Machine.block_size(self, size: i128) -> i128 {
   require 0 <= size <= 1 << 112

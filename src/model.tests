@@ -250,6 +250,7 @@ fn World.walk(self, of: Type, value: Value, boxed: Set<Text>, edit usage: Usage)
 }
 
 fn World.allocate(self, size: Int, edit usage: Usage) {
+  if @is_rust and size == 0 { return }
   usage.bytes += pad(max(size + @header, @min_block), @granule)
   usage.hops += 1
 }

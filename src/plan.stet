@@ -103,11 +103,10 @@ fn Plan.toggle(edit self, id: SlotId) {
   @journal.push(:flip(id))
   @boxes[id] = is_boxed
 
-  step = if is_boxed { 1 } else { -1 }
   @score.bytes += @workload.heap_bytes(id, is_boxed, value)
     - @workload.heap_bytes(id, not is_boxed, value)
-  @score.hops += step * @workload.census.values[id]
-  @score.box_count += step
+  @score.hops += @workload.hops(id, is_boxed, value) - @workload.hops(id, not is_boxed, value)
+  @score.box_count += if is_boxed { 1 } else { -1 }
 }
 
 // Lowers `inner` below `outer`, and the types that it contains below it. Returns false if `outer`
@@ -146,11 +145,17 @@ fn Plan.lay_out_queued(edit self) {
     @journal.push(:layout(node, previous))
     @layouts[node] = current
     @score.bytes += @workload.root_bytes(node, current) - @workload.root_bytes(node, previous)
+    can_change_hops = (current.size == 0) != (previous.size == 0)
     for at in 0..@holders[node].size {
       holder = @holders[node][at]
       is_boxed = @boxes[holder]
       @score.bytes += @workload.heap_bytes(holder, is_boxed, current)
         - @workload.heap_bytes(holder, is_boxed, previous)
+      if can_change_hops {
+        @score.hops += @workload.hops(holder, is_boxed, current)
+          - @workload.hops(holder, is_boxed, previous)
+      }
+
       if not is_boxed { @enqueue_owner(holder) }
     }
   }

@@ -1,6 +1,7 @@
 import random
 import ./costs { SizeError }
 import ./helpers { load, load_world }
+import ./layout { Machine }
 import ./worlds { each_world }
 
 fn flip_first(types: Str) -> Refusal? {
@@ -33,6 +34,20 @@ test "a move is refused if it breaks a mark or leaves a type without a size" {
   expect flip_first("struct S(Box<T>) struct T([u8; 999999999]) struct U([S; 999999999])")
     == :oversized
   expect flip_first("struct S(Vec<Box<S>>)") is none
+}
+
+test "a move that empties a type takes away the hops to it" {
+  workload = load(
+    "struct A(Box<U>) struct U struct S(Box<A>, Vec<A>)",
+    "S = S(A(U), [A(U)])",
+    Machine { convention: :rust },
+  )
+  var plan = Plan.new(workload, workload.schema.declared_boxes())
+  for hops in [0, 2] {
+    expect plan.flip(SlotId.at(workload.schema.slots, 0)) is none
+    expect plan.score.hops == hops
+    expect_up_to_date(plan)
+  }
 }
 
 test "fewer bytes come first, then fewer hops, and then fewer boxes" {

@@ -155,20 +155,36 @@ pub spec fn buffer_count(workload: Workload, id: Int) -> Int {
   lengths(workload, id).sum(entry => if entry.key == 0 { 0 } else { entry.value })
 }
 
-// A boxed slot has one box for each value that it held.
-pub spec fn box_count(workload: Workload, boxes: Boxes, id: SlotId) -> Int {
-  if is_boxed(boxes, id) { workload.census.values.get(id) else 0 } else { 0 }
-}
+// Under Rust's layout, a box or a Vec whose contents take 0 bytes costs no block and no hop.
+spec fn is_free(machine: Machine, size: Int) -> Bool { machine.convention is :rust and size == 0 }
 
-// A slot's boxes, and its owner's buffers if that's a Vec.
+// A slot's boxes, one for each value that it held, and its owner's buffers if that's a Vec.
 pub spec fn heap_bytes(workload: Workload, id: SlotId, has_box: Bool, value_size: Int) -> Int {
+  machine = workload.machine
   slot = workload.schema.slots.get(Int(id)) else return 0
   owner = workload.schema.nodes.get(Int(slot.owner)) else return 0
   values = workload.census.values.get(id) else 0
-  item_size = if has_box { workload.machine.pointer_size } else { value_size }
-  boxes = if has_box { values * block(workload.machine, value_size) } else { 0 }
-  boxes
-    + if owner.shape is :vector { buffer_bytes(workload, Int(slot.owner), item_size) } else { 0 }
+  item_size = if has_box { machine.pointer_size } else { value_size }
+  boxes = if has_box and not is_free(machine, value_size) {
+    values * block(machine, value_size)
+  } else {
+    0
+  }
+
+  if owner.shape is not :vector or is_free(machine, item_size) { return boxes }
+  boxes + buffer_bytes(workload, Int(slot.owner), item_size)
+}
+
+// How many of those boxes and buffers there are.
+pub spec fn hops(workload: Workload, id: SlotId, has_box: Bool, value_size: Int) -> Int {
+  machine = workload.machine
+  slot = workload.schema.slots.get(Int(id)) else return 0
+  owner = workload.schema.nodes.get(Int(slot.owner)) else return 0
+  values = workload.census.values.get(id) else 0
+  item_size = if has_box { machine.pointer_size } else { value_size }
+  boxes = if has_box and not is_free(machine, value_size) { values } else { 0 }
+  if owner.shape is not :vector or is_free(machine, item_size) { return boxes }
+  boxes + buffer_count(workload, Int(slot.owner))
 }
 
 // The samples that are of a type, and the text of its values if it's a String.
@@ -190,10 +206,19 @@ pub spec fn slot_bytes(workload: Workload, boxes: Boxes, layouts: Layouts, at: I
 }
 
 // Each buffer and each box takes one hop to reach.
-pub spec fn total_hops(workload: Workload, boxes: Boxes) -> Int {
-  range_list(0, workload.schema.nodes.size).sum(at => buffer_count(workload, at))
-    + range_list(0, workload.schema.slots.size)
-      .sum(at => box_count(workload, boxes, SlotId(u32.wrap(at))))
+pub spec fn total_hops(workload: Workload, boxes: Boxes, layouts: Layouts) -> Int {
+  range_list(0, workload.schema.nodes.size).sum(at => node_hops(workload, at))
+    + range_list(0, workload.schema.slots.size).sum(at => slot_hops(workload, boxes, layouts, at))
+}
+
+pub spec fn node_hops(workload: Workload, id: Int) -> Int {
+  node = workload.schema.nodes.get(id) else return 0
+  if node.shape is :string { buffer_count(workload, id) } else { 0 }
+}
+
+pub spec fn slot_hops(workload: Workload, boxes: Boxes, layouts: Layouts, at: Int) -> Int {
+  id = SlotId(u32.wrap(at))
+  hops(workload, id, is_boxed(boxes, id), value_extent(workload, layouts, id).size)
 }
 
 // Whether these boxes leave every type finite, and these are the sizes and totals that they give.
@@ -201,7 +226,7 @@ pub spec fn is_exact(workload: Workload, boxes: Boxes, measured: Measurement) ->
   is_finite(workload.schema, boxes)
     and are_laid_out(workload, boxes, measured.layouts)
     and measured.bytes == total_bytes(workload, boxes, measured.layouts)
-    and measured.hops == total_hops(workload, boxes)
+    and measured.hops == total_hops(workload, boxes, measured.layouts)
 }
 
 // The items that lie in a slot's value, if that's an Option or an array.
