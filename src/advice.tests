@@ -2,7 +2,7 @@ import ./costs { SizeError }
 import ./helpers { baseline, boxed_paths, load, load_world, starting_boxes }
 import ./layout { Machine }
 import ./model { World }
-import ./worlds { Style, alike_world, random_boxes, random_world }
+import ./worlds { Style, alike_world, each_world, random_boxes, random_world }
 
 test "each kind of reason is given" {
   expect advise(load("struct S(Option<S>)", "S = S(None)")).reasons.values() == [:breaks_cycle]
@@ -21,7 +21,7 @@ test "a box is only kept for the size limit if inlining it would pass that limit
 }
 
 test "the model agrees with the totals, and with the reason for every box" (seed: u32) {
-  world = random_world(seed, each(Style.all))
+  world = each_world(seed)
   declared = random_boxes(world, seed)
   workload = load_world(world, declared)
   free = Set.of(world.free_paths())
@@ -66,7 +66,7 @@ test "the model agrees with the totals, and with the reason for every box" (seed
 test "the comparison is with the types as they'd be boxed by hand, and they never do better" (
   seed: u32,
 ) {
-  world = random_world(seed, each(Style.all))
+  world = each_world(seed)
   if not world.is_possible() { return }
   declared = each(Set<Text>(), random_boxes(world, seed))
   expected = baseline(world, declared) else return
@@ -114,7 +114,7 @@ fn advised_boxes(world: World, declared: Set<Text>) -> Set<Text> {
 test "an unsampled box goes only if putting it back would take more memory, or not fit" (
   seed: u32,
 ) {
-  var world = random_world(seed, each(Style.all))
+  var world = each_world(seed)
   if each(false, true) { world.samples.truncate(2) }  // This leaves most places unsampled.
   declared = random_boxes(world, seed)
   if not world.is_possible() or starting_boxes(load_world(world, declared)) is none { return }
@@ -125,6 +125,22 @@ test "an unsampled box goes only if putting it back would take more memory, or n
     if world.value_count(path) == 0 and world.has_sizes(restored) {
       expect world.usage(restored).bytes > world.usage(advised).bytes
     }
+  }
+}
+
+test "under Rust's layout, no variant of one field gets a new box, and no other box is missed" (
+  seed: u32,
+) {
+  world = World { ..random_world(seed, each(Style.all)), is_rust: true }
+  declared = random_boxes(world, seed)
+  if not world.is_possible() or starting_boxes(load_world(world, declared)) is none { return }
+
+  advised = advised_boxes(world, declared)
+  short_variants = world.short_variants()
+  expect declared.has_all(advised.intersection(short_variants))
+  for path in Set.of(world.free_paths()).difference(short_variants) {
+    more = advised.union(Set.of([path]))
+    if world.has_sizes(more) { expect world.usage(more).bytes >= world.usage(advised).bytes }
   }
 }
 
@@ -141,7 +157,7 @@ fn arrays_over(world: World, limit: Int) -> Set<Text> {
 test "an enum of arrays gets the least memory, however many boxes have to move together" (
   seed: u32,
 ) {
-  world = alike_world(seed, is_nested: false)
+  world = World { ..alike_world(seed, is_nested: false), is_rust: each(false, true) }
 
   // The longest array that's inline sets the enum's size, and a box on a shorter one is a waste. So
   // the best choice is to box just those over some length, which may be all of them or none.
@@ -158,12 +174,12 @@ fn expect_no_harm(world: World, declared: Set<Text>) {
 }
 
 test "declared boxes never make the advice worse" (seed: u32) {
-  world = random_world(seed, each(Style.all))
+  world = each_world(seed)
   if world.is_possible() { expect_no_harm(world, random_boxes(world, seed)) }
 }
 
 test "declared boxes never make the advice worse, even if they're spread over enums" (seed: u32) {
-  world = alike_world(seed, is_nested: true)
+  world = World { ..alike_world(seed, is_nested: true), is_rust: each(false, true) }
   expect_no_harm(world, each(arrays_over(world, 0), random_boxes(world, seed)))
 }
 

@@ -16,15 +16,24 @@ pub fn impossible_marks(schema: Schema) -> List<List<SlotId>> {
 // boxes that remain are on the rarely used slots.
 pub fn break_cycles(workload: Workload, take given: Boxes) -> Plan {
   var boxes = given
-  added = box_cycles(workload.schema, edit boxes)
+  added = box_cycles(workload, edit boxes)
 
   var plan = Plan.new(workload, boxes)
-  for id in added.sorted_by(each_id => -workload.census.values[each_id]) {
+  for id in added.sorted_by(each_id => inlining_order(workload, each_id)) {
     _ = plan.flip(id)
     plan.commit()
   }
 
   plan
+}
+
+// Of equally busy boxes, one around an Option goes first, which leaves `Option<Box<T>>`.
+fn inlining_order(workload: Workload, id: SlotId) -> (Int, Bool) {
+  schema = workload.schema
+  slot = schema.slots[id]
+  is_around_option =
+    schema.nodes[slot.target].shape is :option and schema.nodes[slot.owner].shape is not :option
+  (-workload.census.values[id], not is_around_option)
 }
 
 // Adds to the given boxes as a programmer would, around each use of a type's name that's on a
@@ -34,7 +43,7 @@ pub fn break_cycles(workload: Workload, take given: Boxes) -> Plan {
 pub fn box_by_hand(workload: Workload, take given: Boxes) -> Plan? {
   schema = workload.schema
   var boxes = given
-  added = box_cyclic_slots(schema, edit boxes, slot => schema.is_declared(slot.target))
+  added = box_cyclic_slots(workload, edit boxes, slot => schema.is_declared(slot.target))
   if added.is_empty() { return none }
   plan = Plan.new(workload, boxes) catch :oversized(_) { return none }
   plan
@@ -45,37 +54,47 @@ pub fn box_by_hand(workload: Workload, take given: Boxes) -> Plan? {
 // That's all of them, unless a cycle passes through an array of length 0. A value on it may then be
 // empty, and a pointer in its place could push a type out of the address space. So such a value is
 // only boxed if a cycle is left, and never once for each item of an array.
-fn box_cycles(schema: Schema, edit boxes: Boxes) -> List<SlotId> {
-  takes_room = nonempty_types(schema, boxes)
-  harmless = box_cyclic_slots(schema, edit boxes, slot => {
+fn box_cycles(workload: Workload, edit boxes: Boxes) -> List<SlotId> {
+  schema = workload.schema
+  takes_room = nonempty_types(workload, boxes)
+  harmless = box_cyclic_slots(workload, edit boxes, slot => {
     takes_room[Int(slot.target)] or schema.nodes[slot.owner].shape is :option | :array(0)
   })
 
-  harmless
-    + box_cyclic_slots(schema, edit boxes, slot => schema.nodes[slot.owner].shape is not :array(_))
+  harmless + box_cyclic_slots(
+    workload,
+    edit boxes,
+    slot => schema.nodes[slot.owner].shape is not :array(_),
+  )
 }
 
 fn box_cyclic_slots(
-  schema: Schema,
+  workload: Workload,
   edit boxes: Boxes,
   should_box: fn(Slot) -> Bool,
 ) -> List<SlotId> {
+  schema = workload.schema
   cyclic = cyclic_slots(schema, boxes).flat_map(group => group)
-  chosen = cyclic.filter(id => schema.is_boxable(id) and should_box(schema.slots[id]))
+  chosen = cyclic.filter(id => {
+    schema.is_boxable(id, workload.machine.convention) and should_box(schema.slots[id])
+  })
+
   for id in chosen { boxes[id] = true }
   chosen
 }
 
 // Says of each type whether it takes any bytes, or would once its cycles were broken.
-fn nonempty_types(schema: Schema, boxes: Boxes) -> List<Bool> {
+fn nonempty_types(workload: Workload, boxes: Boxes) -> List<Bool> {
+  schema = workload.schema
   parts =
     schema.containment(boxes).filter_edges((outer, _) => schema.nodes[outer].shape is not :array(0))
   cycles = parts.cycles()
   has_own_bytes = List.filled_by(schema.nodes.size, at => match schema.nodes[at].shape {
     :array(0) => false
-    :record | :tuple | :array(_) =>
+    :choice if workload.machine.convention is :c or schema.nodes[at].slots.size > 1 => true
+    :record | :tuple | :array(_) | :choice =>
       cycles[at] is not none or schema.nodes[at].slots.any(id => boxes[id])
-    :scalar(_) | :string | :choice | :option | :vector => true
+    :scalar(_) | :string | :option | :vector => true
   })
 
   parts.ancestors(has_own_bytes)

@@ -1,15 +1,16 @@
 import ./declarations
 import ./helpers { boxed_paths, load, load_world }
+import ./layout { Convention, Machine }
 import ./model { World }
-import ./worlds { Style, random_boxes, random_world }
+import ./worlds { each_world, random_boxes }
 
 fn impossible(types: Str) -> List<Text> {
   schema = declarations.parse(types)
   impossible_marks(schema).map(group => group.map(id => schema.slots[id].path).join(" "))
 }
 
-fn boxes_for(types: Str, values: Str = "") -> List<Text> {
-  workload = load(types, values)
+fn boxes_for(types: Str, values: Str = "", convention: Convention = :c) -> List<Text> {
+  workload = load(types, values, Machine { convention })
   boxed_paths(workload, break_cycles(workload, workload.schema.declared_boxes()).boxes)
 }
 
@@ -42,6 +43,16 @@ test "a cycle through an empty array gets no box that makes a type too large" {
   expect boxes_for("struct A([B; 0], u128, u128) struct B([A; {most / 8}])") == ["B.0[]"]
 }
 
+test "under Rust's layout, a cycle's box goes on a variant's only field, and inside an Option" {
+  expect boxes_for(`enum E { End, Next(E) }`, convention: :rust) == ["E.Next.0"]
+  expect boxes_for("struct N(Option<N>)", convention: :rust) == ["N.0.Some"]
+}
+
+test "under Rust's layout, an enum of one variant may be empty too" {
+  expect boxes_for("enum A \{ V([B; 0]) } struct B([A; {1 << 56}])", convention: :rust)
+    == ["A.V.0[]"]
+}
+
 test "declared boxes and inline marks are left alone" {
   expect boxes_for("struct A(Box<B>, Box<u8>) struct B(A)") == ["A.0", "A.1"]
   expect boxes_for("struct A(B) struct B(inline A)") == ["A.0"]
@@ -66,7 +77,7 @@ fn is_too_large(world: World, declared: Set<Text>) -> Bool {
 }
 
 test "the types come out finite, unless no boxes that respect the marks could do that" (seed: u32) {
-  world = random_world(seed, each(Style.all))
+  world = each_world(seed)
   declared = random_boxes(world, seed)
   workload = load_world(world, declared)
   is_possible = world.is_possible()
@@ -90,7 +101,7 @@ test "the types come out finite, unless no boxes that respect the marks could do
 }
 
 test "the marks that are called impossible are to blame, and no others are" (seed: u32) {
-  world = random_world(seed, each(Style.all))
+  world = each_world(seed)
   schema = load_world(world, random_boxes(world, seed)).schema
   groups = impossible_marks(schema).map(group => group.map(id => schema.slots[id].path))
   named = groups.flat_map(group => group)

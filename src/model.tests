@@ -127,6 +127,13 @@ fn free_paths(of: Type) -> List<Text> {
   if of.is_inline or of.parts.any(part => part.is_inline) { below } else { below + [of.path] }
 }
 
+// The variants that can't get a new box under Rust's layout.
+pub fn World.short_variants(self) -> Set<Text> {
+  variants =
+    @types.filter(declared => declared.kind is :choice).flat_map(declared => declared.parts)
+  Set.of(variants.filter(variant => variant.parts.size < 2).map(variant => variant.path))
+}
+
 // The same world with only these of its inline marks.
 pub fn World.with_marks(self, paths: [Text]) -> World {
   World { ..self, types: @types.map(declared => with_marks(declared, paths)) }

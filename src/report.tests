@@ -1,12 +1,12 @@
 import ./declarations
 import ./helpers { boxed_paths, load, load_world, starting_boxes }
 import ./model { World }
-import ./worlds { Style, random_boxes, random_world }
+import ./worlds { Style, each_world, random_boxes, random_world }
 
 test "the report reads back as the same types with the advised boxes, and needs no more advice" (
   seed: u32,
 ) {
-  expect_final_advice(random_world(seed, each(Style.all)), seed)
+  expect_final_advice(each_world(seed), seed)
 }
 
 test "no more advice is needed, even where putting unsampled boxes back leads to a gain" {

@@ -1,7 +1,7 @@
 // Type declarations as a graph. A node is a type, and a slot is a place where one type holds
 // another. Each slot is one decision: its value sits inline, or behind a reference.
 import graph { Graph }
-import ./layout { Alignment, Machine }
+import ./layout { Alignment, Convention, Machine }
 import ./rules
 
 pub type NodeId = index of Schema.nodes
@@ -114,10 +114,16 @@ pub fn Schema.describe(self, id: NodeId) -> Str {
   holder.path
 }
 
-// Whether to consider a new box here. A box inside an Option is never worse than one around it,
-// unless the one around it also spares an outer Option its tag.
-pub fn Schema.is_boxable(self, id: SlotId) -> Bool {
+// Whether to consider a new box here. A declared box makes no difference, so that a search which
+// starts without those goes just as if none had been written.
+pub fn Schema.is_boxable(self, id: SlotId, convention: Convention) -> Bool {
   slot = @slots[id]
-  not slot.mark.is_pinned
-    and (@nodes[slot.target].shape is not :option or @nodes[slot.owner].shape is :option)
+  if slot.mark.is_pinned { return false }
+  match convention {
+    // A box inside an Option is never worse than one around it, unless the one around it also
+    // spares an outer Option its tag.
+    :c => @nodes[slot.target].shape is not :option or @nodes[slot.owner].shape is :option
+    // A variant with one field gets its box on that field, and one with none has nothing to box.
+    :rust => @nodes[slot.owner].shape is not :choice or @nodes[slot.target].slots.size >= 2
+  }
 }

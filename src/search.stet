@@ -242,7 +242,7 @@ fn cheapest_box(plan: Plan, node: NodeId) -> SlotId? {
       removed = replaced_layout(plan, id).size - plan.workload.machine.pointer_size
       if plan.boxes[id] or removed <= 0 { continue }
       look_into(plan.workload.schema, id, edit inner)
-      if not plan.workload.schema.is_boxable(id) { continue }
+      if not is_boxable(plan, id) { continue }
 
       block = Int(plan.workload.machine.block_size(value_size(plan, id)))
       price = F64(plan.workload.census.values[id]) * F64(block) / F64(removed)
@@ -307,12 +307,18 @@ fn keep_if_better(edit plan: Plan, start: Checkpoint) {
   if plan.score >= start.score { plan.roll_back(start) }
 }
 
-// Whether a slot is inline, and a pointer would need less room or less alignment there.
+// Whether a slot is inline, and a pointer would need less room or less alignment there. Under
+// Rust's layout any pointer could help, since a tag may hide in its spare value.
 fn could_shrink(plan: Plan, id: SlotId) -> Bool {
+  machine = plan.workload.machine
   value = replaced_layout(plan, id)
   not plan.boxes[id]
-    and max(value.size, value.alignment) > plan.workload.machine.pointer_size
-    and plan.workload.schema.is_boxable(id)
+    and (max(value.size, value.alignment) > machine.pointer_size or machine.convention is :rust)
+    and is_boxable(plan, id)
+}
+
+fn is_boxable(plan: Plan, id: SlotId) -> Bool {
+  plan.workload.schema.is_boxable(id, plan.workload.machine.convention)
 }
 
 // What a pointer in this slot would replace. In an Option, that includes the tag.

@@ -1,11 +1,12 @@
 import ./cycles
 import ./costs { Workload }
 import ./helpers { boxed_paths, load, load_world }
+import ./layout { Convention, Machine }
 import ./schema { Boxes }
 import ./worlds { random_boxes, random_world }
 
-fn boxes_for(types: Str, values: Str) -> List<Text> {
-  workload = load(types, values)
+fn boxes_for(types: Str, values: Str, convention: Convention = :c) -> List<Text> {
+  workload = load(types, values, Machine { convention })
   var plan = cycles.break_cycles(workload, workload.schema.declared_boxes())
   improve(edit plan)
   boxed_paths(workload, plan.boxes)
@@ -107,6 +108,14 @@ test "a cycle's box moves to a better place" {
 
 test "an Option is boxed whole inside another" {
   expect boxes_for("struct S(Option<Option<u64>>)", "S = S(None)") == ["S.0.Some"]
+}
+
+test "a box that only lets a tag hide is found, however small or deep its value is" {
+  expect boxes_for(`enum E { A, B(u64) }`, "E = A", :rust) == ["E.B.0"]
+  expect boxes_for(`enum E { A, B(Option<u64>) }`, "E = A", :rust) == ["E.B.0"]
+  small = each("u8", "Unit")
+  types = "struct S(inline Option<T>) struct T(inline u128, inline U) struct U(inline u8, {small})"
+  expect boxes_for(types + " struct Unit", "S = S(None)", :rust) == ["U.1"]
 }
 
 // Tries every choice of boxes that respects the marks.
