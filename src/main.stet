@@ -6,7 +6,7 @@ import system
 import ./advice { ImpossibleMarks }
 import ./costs { SizeError, Workload }
 import ./declarations
-import ./layout { Granule, Machine, PointerSize }
+import ./layout { Convention, Granule, Machine, PointerSize }
 import ./report
 import ./samples { Census }
 import ./schema { Schema, SlotId }
@@ -16,13 +16,14 @@ import ./schema { Schema, SlotId }
 data Options {
   types: cli.File,
   samples: List<cli.File>,
+  layout: Convention = :c,        // whose rules to lay values out by
   pointer_size: PointerSize = 8,  // bytes in a pointer, 4 or 8
   header: u32 = 8,                // bytes that the allocator adds to each block
   min_block: u32 = 32,            // bytes in the allocator's smallest block
   granule: Granule = 16,          // each block is a multiple of this many bytes
 }
 
-Options is cli.Cli { types as "TYPES", samples as "SAMPLES" }
+Options is cli.Cli { types as "TYPES", samples as "SAMPLES", layout as "--layout" }
 
 table Problem | exit_code: u8 {
   impossible  | 1
@@ -68,6 +69,7 @@ fn load(options: Options) -> Workload {
     header: options.header,
     granule: options.granule,
     min_block: options.min_block,
+    convention: options.layout,
   }
 
   schema = parse_input(options.types, text => declarations.parse(text))

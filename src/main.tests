@@ -4,7 +4,7 @@ import server/scenarios { CommandResult, run_command, start_command, write_file 
 import ./helpers { baseline, boxed_paths, load_world }
 import ./model { World }
 import ./model_report
-import ./worlds { Style, random_boxes, random_world }
+import ./worlds { each_world, random_boxes }
 
 const types = """
   struct Log \{ event: Event, level: Box<u8>, next: Option<Log> }
@@ -70,6 +70,7 @@ fn run_on(world: World, declared: Set<Text>) -> CommandResult {
   write_file("world", worlds.types_text(world, declared))
   machine = "--pointer-size {world.pointer_size} --header {world.header}"
     + " --granule {world.granule} --min-block {world.min_block}"
+    + " --layout {if world.is_rust { "rust" } else { "c" }}"
   run_command("world {machine}", input: worlds.samples_text(world))
 }
 
@@ -79,7 +80,7 @@ fn comments(output: Str) -> List<Text> {
 
 test "every number that's printed is the model's, for the declarations that are printed" (seed: u32)
     with scenarios {
-  world = random_world(seed, each(Style.all))
+  world = each_world(seed)
   if world.samples.is_empty() or not world.is_possible() { return }
   declared = random_boxes(world, seed)
   workload = load_world(world, declared)
@@ -101,6 +102,16 @@ test "the options describe the machine" with scenarios {
     expect run_command("s {options}", input: sample).stdout.contains(" {24 + 10 + 15} ")
     expect run_command("s --pointer-size 3", input: sample).exit_code == 2
     expect run_command("s --granule 0", input: sample).exit_code == 2
+  })
+}
+
+test "the layout is C's by default, and an unknown one is refused" with scenarios {
+  with_tool(() => {
+    expect run_command("--layout c types values") == CommandResult { stdout: expected }
+    for name in ["go", "C", "Rust", "r", ""] {
+      outcome = run_command("--layout={name} types values")
+      expect outcome.exit_code == 2 and outcome.stdout == ""
+    }
   })
 }
 
@@ -128,6 +139,14 @@ test "types that can't be laid out are reported" with scenarios {
     write_file("s", "struct A(Option<[u64; 999999999]>)")
     expect run_command("s --pointer-size 4", input: "A = A(None)")
       == refusal(1, "A.0.Some is too large for the address space")
+  })
+}
+
+test "`#[repr(C)]` on an enum is bad input" with scenarios {
+  with_tool(() => {
+    write_file("s", "#[repr(C)]\nenum E \{ A, B(u8) }\n")
+    expect run_command("--layout rust s", input: "E = A\n")
+      == refusal(2, "s:1:1: `#[repr(C)]` can only come directly before a struct's declaration")
   })
 }
 
@@ -176,4 +195,312 @@ test "a reader that goes away ends the tool with 141" with scenarios {
     process.close_output()
     expect process.wait_for_exit(1m) == 141
   })
+}
+
+fn expect_report(options: Str, declared: Str, samples: Str, printed: Str) {
+  with_tool(() => {
+    write_file("a.types", declared)
+    expect run_command("{options} a.types", input: samples)
+      == CommandResult { stdout: "{printed}\n" }
+  })
+}
+
+test "an Option that hides its tag in a String gets no box" with scenarios {
+  declared = `struct User { id: u32, nickname: Option<String> }`
+  samples = `
+    User = User { id: 1, nickname: Some("ann") }
+    User = User { id: 2, nickname: Some("bo") }
+    User = User { id: 3, nickname: None }
+    `
+  printed = `
+    // layout: rust
+
+    struct User {
+      id: u32,
+      nickname: Option<String>,
+    }
+
+    // type  values  size before  size after
+    // User       3           32          32
+
+    // total           before  after  change
+    // bytes              160    160       0
+    // reference hops       2      2       0
+    `
+  expect_report("--layout rust", declared, samples, printed)
+}
+
+test "Rust's layout reorders the fields of all but a `#[repr(C)]` struct" with scenarios {
+  declared = `
+    struct Row(u8, u64, u8);
+    #[repr(C)] struct Wire(u8, u64, u8);
+    #[repr(C)]
+    struct Frame { kind: u8, row: Row, is_last: bool }
+    enum Only { Just(u32) }
+    enum Op { Halt, Load(u32, u8), Jump(u16) }
+    struct Next(inline Option<Frame>);
+    `
+  samples = `
+    Wire = Wire(1, 2, 3)
+    Next = Next(Some(Frame { kind: 1, row: Row(1, 2, 3), is_last: true }))
+    Only = Just(1)
+    Op = Load(1, 2)
+    `
+  printed = `
+    // layout: rust
+
+    struct Row(u8, u64, u8);
+
+    #[repr(C)]
+    struct Wire(u8, u64, u8);
+
+    #[repr(C)]
+    struct Frame {
+      kind: u8,
+      row: Row,
+      is_last: bool,
+    }
+
+    enum Only {
+      Just(u32),
+    }
+
+    enum Op {
+      Halt,
+      Load(u32, u8),
+      Jump(u16),
+    }
+
+    struct Next(inline Option<Frame>);
+
+    // type   values  size before  size after
+    // Row         1           16          16
+    // Wire        1           24          24
+    // Frame       1           32          32
+    // Only        1            4           4
+    // Op          1            8           8
+    // Next        1           32          32
+
+    // total           before  after  change
+    // bytes               68     68       0
+    // reference hops       0      0       0
+    `
+  expect_report("--layout rust", declared, samples, printed)
+}
+
+test "C's layout keeps a `#[repr(C)]`, which changes no size" with scenarios {
+  declared = `
+    struct Row(u8, u64, u8);
+    #[repr(C)] struct Wire(u8, u64, u8);
+    #[repr(C)]
+    struct Frame { kind: u8, row: Row, is_last: bool }
+    enum Only { Just(u32) }
+    enum Op { Halt, Load(u32, u8), Jump(u16) }
+    struct Next(inline Option<Frame>);
+    `
+  samples = `
+    Wire = Wire(1, 2, 3)
+    Next = Next(Some(Frame { kind: 1, row: Row(1, 2, 3), is_last: true }))
+    Only = Just(1)
+    Op = Load(1, 2)
+    `
+  printed = `
+    struct Row(u8, u64, u8);
+
+    #[repr(C)]
+    struct Wire(u8, u64, u8);
+
+    #[repr(C)]
+    struct Frame {
+      kind: u8,
+      row: Row,
+      is_last: bool,
+    }
+
+    enum Only {
+      Just(u32),
+    }
+
+    enum Op {
+      Halt,
+      Load(u32, u8),
+      Jump(u16),
+    }
+
+    struct Next(inline Option<Frame>);
+
+    // type   values  size before  size after
+    // Row         1           24          24
+    // Wire        1           24          24
+    // Frame       1           40          40
+    // Only        1            8           8
+    // Op          1           12          12
+    // Next        1           48          48
+
+    // total           before  after  change
+    // bytes               92     92       0
+    // reference hops       0      0       0
+    `
+  expect_report("--layout c", declared, samples, printed)
+}
+
+test "a tag hides where there are spare values and room" with scenarios {
+  declared = `
+    struct Flags(inline Option<Option<bool>>, inline Option<char>);
+    enum Value { Null, Int(inline i64), Text(inline String) }
+    enum Name { Short(inline String), Long(inline String) }
+    enum Fits { Big(inline [bool; 4]), Small(inline [u8; 3]) }
+    enum Full { Big(inline [bool; 4]), Small(inline [u8; 4]) }
+    struct Maybe(inline Option<Name>);
+    struct Twice(Option<Option<Box<u64>>>);
+    `
+  samples = `
+    Flags = Flags(Some(None), Some('a'))
+    Value = Text("hi")
+    Maybe = Maybe(Some(Short("")))
+    Fits = Small([1, 2, 3])
+    Twice = Twice(Some(Some(7)))
+    `
+  printed = `
+    // layout: rust
+
+    struct Flags(inline Option<Option<bool>>, inline Option<char>);
+
+    enum Value {
+      Null,
+      Int(inline i64),
+      Text(inline String),
+    }
+
+    enum Name {
+      Short(inline String),
+      Long(inline String),
+    }
+
+    enum Fits {
+      Big(inline [bool; 4]),
+      Small(inline [u8; 3]),
+    }
+
+    enum Full {
+      Big(inline [bool; 4]),
+      Small(inline [u8; 4]),
+    }
+
+    struct Maybe(inline Option<Name>);
+
+    struct Twice(Option<Option<u64>>);
+
+    // place              advice  reason
+    // Twice.0.Some.Some  unbox   a box here saves nothing
+
+    // type        values  size before  size after
+    // Flags            1            8           8
+    // Value            1           24          24
+    // Name             1           32          32
+    // Fits             1            4           4
+    // Full   not sampled            5           5
+    // Maybe            1           32          32
+    // Twice            1           16          16
+
+    // total           before  after  change
+    // bytes              148    116     -32
+    // reference hops       2      1      -1
+    `
+  expect_report("--layout rust", declared, samples, printed)
+}
+
+test "a list is compared with its hand boxing by the chosen layout" with scenarios {
+  declared = `enum List { Nil, Cons(u32, List) }`
+  samples = `List = Cons(1, Cons(2, Nil))`
+  printed = `
+    // layout: rust
+
+    enum List {
+      Nil,
+      box Cons(u32, List),
+    }
+
+    // place      advice  reason
+    // List.Cons  box     breaks a cycle
+
+    // type  values  size before  size after
+    // List       3           16           8
+
+    // total           before  after  change
+    // bytes               80     72      -8
+    // reference hops       2      2       0
+
+    // As declared, some types were infinite, so "before" has 1 box added.
+    `
+  expect_report("--layout rust", declared, samples, printed)
+}
+
+test "a variant's only field is boxed so that the tag can hide" with scenarios {
+  declared = `
+    enum Slot { Empty, Used(u64) }
+    struct Table(Vec<Slot>);
+    `
+  samples = `
+    Table = Table([Empty, Empty, Empty, Empty, Empty, Empty, Empty, Empty, Empty, Used(7)])
+    `
+  printed = `
+    // layout: rust
+
+    enum Slot {
+      Empty,
+      Used(Box<u64>),
+    }
+
+    struct Table(Vec<Slot>);
+
+    // place        advice  reason
+    // Slot.Used.0  box     saves 48 bytes
+
+    // type   values  size before  size after
+    // Slot       10           16           8
+    // Table       1           24          24
+
+    // total           before  after  change
+    // bytes              200    152     -48
+    // reference hops       1      2      +1
+    `
+  expect_report("--layout rust", declared, samples, printed)
+}
+
+test "empty contents take no block, with 4-byte pointers" with scenarios {
+  declared = `
+    struct Unit;
+    enum Mode { On }
+    struct Marks { one: Box<Unit>, many: Vec<Mode>, note: Option<String> }
+    `
+  samples = `Marks = Marks { one: Unit, many: [On, On, On], note: Some("ok") }`
+  printed = `
+    // layout: rust
+
+    struct Unit;
+
+    enum Mode {
+      On,
+    }
+
+    struct Marks {
+      one: Unit,
+      many: Vec<Mode>,
+      note: Option<String>,
+    }
+
+    // place      advice  reason
+    // Marks.one  unbox   a box here saves nothing
+
+    // type   values  size before  size after
+    // Unit        1            0           0
+    // Mode        3            0           0
+    // Marks       1           28          24
+
+    // total           before  after  change
+    // bytes               60     56      -4
+    // reference hops       1      1       0
+    `
+  expect_report("--pointer-size 4 --layout rust", declared, samples, printed)
 }

@@ -8,7 +8,9 @@ pub fn comments(
   baseline: Set<Text>,
   advised: Set<Text>,
 ) -> List<Text> {
-  moves(world, declared, advised)
+  heading: List<Text> = if world.is_rust { ["layout: rust"] } else { [] }
+  heading
+    + moves(world, declared, advised)
     + sizes(world, baseline, advised)
     + totals(world, baseline, advised)
     + footnote(baseline.size - declared.size)

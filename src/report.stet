@@ -7,12 +7,17 @@ import ./schema { Mark, NodeId, Schema, SlotId }
 
 pub fn report_text(workload: Workload, advice: Advice) -> Text {
   sections = [
+    heading(workload),
     printer.declarations_text(workload.schema, advice.boxes),
     moves(workload.schema, advice),
     sizes(workload, advice),
     totals(advice),
   ]
   sections.filter(section => not section.is_empty()).join("\n")
+}
+
+fn heading(workload: Workload) -> Text {
+  if workload.machine.convention is :rust { "// layout: rust\n" } else { "" }
 }
 
 fn moves(schema: Schema, advice: Advice) -> Text {
