@@ -109,9 +109,11 @@ fn descend(edit plan: Plan) {
 
     if plan.score != before { continue }
 
-    // This move comes last, since it can leap past a better choice that the others would reach.
+    // These moves come last, since they can leap past a better choice that the others would reach.
     for id: NodeId, node in plan.workload.schema.nodes {
-      if node.slots.size >= 2 { rebox(edit plan, id) }
+      if node.slots.size < 2 { continue }
+      rebox(edit plan, id)
+      if plan.workload.machine.convention is :rust { overshoot(edit plan, id) }
       plan.commit()
     }
 
@@ -139,13 +141,17 @@ fn flip_singly(edit plan: Plan) {
 // one. An enum with two bulky variants gains nothing until both are boxed.
 fn shrink(edit plan: Plan, node: NodeId, best_so_far: Checkpoint) {
   var best = best_so_far
-  for _ in 0..reach + 2 * plan.workload.schema.nodes[node].slots.size {
+  for _ in 0..shrink_steps(plan, node) {
     id = cheapest_box(plan, node) else break
     if plan.flip(id) is not none { break }
     if plan.score < best.score { best = plan.checkpoint() }
   }
 
   plan.roll_back(best)
+}
+
+fn shrink_steps(plan: Plan, node: NodeId) -> Int {
+  reach + 2 * plan.workload.schema.nodes[node].slots.size
 }
 
 // Inlines a type's boxes, smallest first, and keeps the best point along the way. Once an enum has
@@ -167,6 +173,34 @@ fn rebox(edit plan: Plan, node: NodeId) {
   for id in used_boxes(plan, node) { _ = plan.flip(id) }
   if plan.score == start.score { return }
   shrink(edit plan, node, if plan.score < start.score { plan.checkpoint() } else { start })
+}
+
+// Shrinks a type, and at each smaller size tries to do without the busiest boxes that it took. A
+// tag may hide in the largest variant once the others are boxed, but `shrink` would box that one
+// first.
+fn overshoot(edit plan: Plan, node: NodeId) {
+  start = plan.checkpoint()
+  var busiest = List<SlotId>()
+  for _ in 0..shrink_steps(plan, node) {
+    size = plan.layouts[node].size
+    id = cheapest_box(plan, node) else break
+    if plan.flip(id) is not none { break }
+    busiest.push(id)
+    busiest.sort_by(boxed => -plan.workload.census.values[boxed])
+    busiest.truncate(reach)
+    if plan.layouts[node].size >= size { continue }
+
+    shrunk = plan.checkpoint()
+    for boxed in busiest {
+      flip_if_better(edit plan, boxed)
+      if plan.boxes[boxed] { trade_away(edit plan, boxed) }
+    }
+
+    if plan.score < start.score { return }
+    plan.roll_back(shrunk)
+  }
+
+  plan.roll_back(start)
 }
 
 // The boxes in a type that the samples use, since inlining any other frees no block. Each slot has
@@ -237,10 +271,19 @@ fn boxes_around(plan: Plan, node: NodeId) -> List<SlotId> {
 // Of the slots that set a type's size, finds the one whose boxes cost least for each byte removed.
 fn cheapest_box(plan: Plan, node: NodeId) -> SlotId? {
   var cheapest: ((F64, Int), SlotId)? = none
+  var tags = Map<NodeId, Int>()  // the bytes that a spare value in each type would save around it
   explore(node, (outer, edit inner) => {
     for id in size_setting_slots(plan, outer) {
-      removed = replaced_layout(plan, id).size - plan.workload.machine.pointer_size
-      if plan.boxes[id] or removed <= 0 { continue }
+      if plan.boxes[id] { continue }
+      var replaced: Int = replaced_layout(plan, id).size
+      if plan.workload.machine.convention is :rust {
+        tag = hideable_tag(plan, id, around_owner: tags.get(outer) else 0)
+        if tag > 0 { tags[plan.workload.schema.slots[id].target] = tag }
+        replaced = max(replaced, value_size(plan, id) + tag)
+      }
+
+      removed = replaced - plan.workload.machine.pointer_size
+      if removed <= 0 { continue }
       look_into(plan.workload.schema, id, edit inner)
       if not is_boxable(plan, id) { continue }
 
@@ -252,6 +295,25 @@ fn cheapest_box(plan: Plan, node: NodeId) -> SlotId? {
   })
 
   (try cheapest).1
+}
+
+// About how many bytes of tag would go if a slot's value gained a pointer. That has just one spare
+// value, so it only helps the nearest enum around it, and only if that has two variants.
+fn hideable_tag(plan: Plan, id: SlotId, around_owner: Int) -> Int {
+  slot = plan.workload.schema.slots[id]
+  owner = plan.workload.schema.nodes[slot.owner]
+  if plan.layouts[slot.target].spare.count > 0 { return 0 }
+  variant_count = match owner.shape {
+    :choice => owner.slots.size
+    :option => 2
+    else => 1
+  }
+
+  match variant_count {
+    1 => around_owner
+    2 => plan.layouts[slot.owner].size - value_size(plan, id)
+    else => 0
+  }
 }
 
 // These are an enum's largest variant, none of a Vec's slots, and all of another type's.

@@ -2,6 +2,7 @@ import ./cycles
 import ./costs { Workload }
 import ./helpers { boxed_paths, load, load_world }
 import ./layout { Convention, Machine }
+import ./model { World }
 import ./schema { Boxes }
 import ./worlds { random_boxes, random_world }
 
@@ -118,6 +119,19 @@ test "a box that only lets a tag hide is found, however small or deep its value 
   expect boxes_for(types + " struct Unit", "S = S(None)", :rust) == ["U.1"]
 }
 
+test "smaller variants are boxed together, to leave room for the tag in the largest" {
+  // With both boxes a value takes 24 bytes, and with either alone it takes 32.
+  types = `enum E { Text(String), A([u8; 20]), B([u8; 20]) }`
+  expect boxes_for(types, `E = Text("")`, :rust) == ["E.A.0", "E.B.0"]
+}
+
+test "small values are boxed together, so that the tags of two enums hide" {
+  // E's own tag hides in one of the three, once the other two are smaller.
+  types = `enum E { A(X), B(Y), C(Z) } enum Z { No, Yes(inline u64) }`
+    + `enum X { No, Yes(u64) } enum Y { No, Yes(inline S) } struct S(u64)`
+  expect boxes_for(types, "E = A(No) E = B(No) E = C(No)", :rust) == ["X.Yes.0", "S.0"]
+}
+
 // Tries every choice of boxes that respects the marks.
 fn least_bytes(workload: Workload) -> i128 {
   var least = i128.max_value()
@@ -135,13 +149,14 @@ fn least_bytes(workload: Workload) -> i128 {
   least
 }
 
-// The search isn't exhaustive, so this pins down how close it gets. Its one miss needs several
-// boxes at once to lower an enum's alignment.
+// The search isn't exhaustive, so this pins down how close it gets. Its misses need several boxes
+// at once, mostly to lower an enum's alignment.
 test "the search nearly always finds the least memory that any boxes could give" {
   set_time_limit(120s)
+  is_rust = each(false, true)
   var tried = 0, percents_over = List<i128>()
   for seed in 0..1000 {
-    world = random_world(seed, :plain)
+    world = World { ..random_world(seed, :plain), is_rust }
     free = Set.of(world.free_paths())
     if not 4 <= free.size <= 14 or not world.is_finite(free) { continue }
 
@@ -153,5 +168,6 @@ test "the search nearly always finds the least memory that any boxes could give"
     if plan.score.bytes != least { percents_over.push(plan.score.bytes * 100 / least - 100) }
   }
 
-  expect tried > 400 and percents_over == [4]
+  misses: List<i128> = if is_rust { [17, 3] } else { [4] }
+  expect tried > 400 and percents_over == misses
 }
