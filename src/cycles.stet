@@ -14,17 +14,32 @@ pub fn impossible_marks(schema: Schema) -> List<List<SlotId>> {
 //
 // It boxes the slots on each cycle, and then inlines all that it can, busiest first, so that the
 // boxes that remain are on the rarely used slots.
+//
+// Under Rust's layout, a box can make a type around it larger, by taking away the spare values that
+// hid its tag. So fewer boxes may fit where these don't, and inlining one may make room for
+// another.
 pub fn break_cycles(workload: Workload, take given: Boxes) -> Plan {
-  var boxes = given
-  added = box_cycles(workload, edit boxes)
-
-  var plan = Plan.new(workload, boxes)
-  for id in added.sorted_by(each_id => inlining_order(workload, each_id)) {
-    _ = plan.flip(id)
-    plan.commit()
+  is_c = workload.machine.convention is :c
+  var boxes = copy given
+  var added = box_cycles(workload, edit boxes)
+  var plan = Plan.new(workload, boxes) catch e {
+    if is_c { fail e }
+    var fewer = copy given
+    added = box_names(workload, edit fewer)
+    Plan.new(workload, fewer) catch _ { fail e }
   }
 
-  plan
+  var pending = added.sorted_by(id => inlining_order(workload, id))
+  loop {
+    var too_large = List<SlotId>()
+    for id in pending {
+      if plan.flip(id) == :oversized { too_large.push(id) }
+      plan.commit()
+    }
+
+    if is_c or too_large == pending { return plan }
+    pending = too_large
+  }
 }
 
 // Of equally busy boxes, one around an Option goes first, which leaves `Option<Box<T>>`.
@@ -41,12 +56,15 @@ fn inlining_order(workload: Workload, id: SlotId) -> (Int, Bool) {
 //
 // That breaks every cycle, since a mark that pins such a use also pins its field and its variant.
 pub fn box_by_hand(workload: Workload, take given: Boxes) -> Plan? {
-  schema = workload.schema
   var boxes = given
-  added = box_cyclic_slots(workload, edit boxes, slot => schema.is_declared(slot.target))
+  added = box_names(workload, edit boxes)
   if added.is_empty() { return none }
   plan = Plan.new(workload, boxes) catch :oversized(_) { return none }
   plan
+}
+
+fn box_names(workload: Workload, edit boxes: Boxes) -> List<SlotId> {
+  box_cyclic_slots(workload, edit boxes, slot => workload.schema.is_declared(slot.target))
 }
 
 // Boxes slots on every cycle, so as to keep the types small, and returns them.

@@ -53,6 +53,21 @@ test "under Rust's layout, an enum of one variant may be empty too" {
     == ["A.V.0[]"]
 }
 
+test "types aren't too large if boxing them by hand lets a tag hide" {
+  // An Option of S takes 32 bytes if its tag can hide in the bool, and 48 if E.B is boxed.
+  types =
+    `enum E { A, B(bool, E) } struct S(u128, E)` + "struct Huge([Option<S>; {(1 << 56) / 32}])"
+  expect boxes_for(types, convention: :rust) == ["E.B.1"]
+}
+
+test "a box isn't needed for the size limit, if inlining a later one makes room" {
+  // F.0 is tried first, and only fits once E.B is inline and the Option of S has lost its tag.
+  types = `struct F(X) struct X(inline u64, inline E) struct G(inline E, inline F)`
+    + `enum E { A, B(bool, Option<G>) } struct S(u128, E)`
+    + "struct Huge(F, Option<S>, [u8; {(1 << 56) - 56}])"
+  expect boxes_for(types, "F = F(X(1, A)) F = F(X(1, B(true, None)))", :rust) == ["E.B.1.Some"]
+}
+
 test "declared boxes and inline marks are left alone" {
   expect boxes_for("struct A(Box<B>, Box<u8>) struct B(A)") == ["A.0", "A.1"]
   expect boxes_for("struct A(B) struct B(inline A)") == ["A.0"]
