@@ -104,7 +104,7 @@ fn Workload.total_hops(self, boxes: Boxes, layouts: Layouts) -> Int {
 // Lays out one type, given the layouts of the types that lie in its bytes.
 pub fn Workload.lay_out(self, id: NodeId, boxes: Boxes, layouts: Layouts) -> Layout {
   spec exact = rules.type_extent(self, boxes, layouts, @schema.nodes[id])
-  claim fails == (exact.size > rules.size_limit(@machine)) by { cases @schema.nodes[id].shape }
+  claim fails == (exact.size > rules.size_limit(@machine))
   claim if succeeds { extent_of(result) == exact }
   claim if succeeds {
     result.size <= @machine.max_size() and result.size % result.alignment == 0
@@ -121,8 +121,17 @@ pub fn Workload.lay_out(self, id: NodeId, boxes: Boxes, layouts: Layouts) -> Lay
 }
 
 fn Workload.as_in_rust(self, node: Node, boxes: Boxes, layouts: Layouts) -> Layout {
+  spec exact = rules.rust_extent(self, boxes, layouts, node)
+  claim fails == (exact.size > 1 << 56) by { cases node.shape }
+  claim if succeeds {
+    extent_of(result) == exact and result.size % result.alignment == 0
+  } by {
+    cases node.shape
+  }
+
   pointer = rust_layout.pointer(@machine)
   parts = node.slots.map(id => if boxes[id] { pointer } else { layouts[@schema.slots[id].target] })
+  prove rules.extents_of(parts) == node.slots.map(id => rules.rust_stored(self, boxes, layouts, id))
   match node.shape {
     :scalar(scalar) => rust_layout.scalar(scalar, @machine)
     :string | :vector => rust_layout.vector(@machine)
@@ -135,6 +144,14 @@ fn Workload.as_in_rust(self, node: Node, boxes: Boxes, layouts: Layouts) -> Layo
 }
 
 fn Workload.as_in_c(self, node: Node, boxes: Boxes, layouts: Layouts) -> Layout {
+  spec exact = rules.c_extent(self, boxes, layouts, node)
+  claim fails == (exact.size > 1 << 56) by { cases node.shape }
+  claim if succeeds {
+    extent_of(result) == exact and result.size % result.alignment == 0
+  } by {
+    cases node.shape
+  }
+
   unpadded = match node.shape {
     :scalar(scalar) => Layout {
       size: scalar.size_on(@machine),

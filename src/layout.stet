@@ -72,7 +72,7 @@ pub fn Layout.padded(self) -> Layout {
   claim result.alignment == @alignment and result.size % @alignment == 0
   claim @size <= result.size < @size + @alignment
 
-  Layout { size: align(@size, @alignment), alignment: @alignment }
+  Layout { ..self, size: align(@size, @alignment) }
 }
 
 pub fn Layout.repeated(self, count: Size) -> Layout {

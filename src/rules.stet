@@ -1,16 +1,26 @@
 // The rules of layout and memory, as README.md gives them, for claims to use. Nothing here runs,
 // and nothing calls the code that it judges, so a slip in that code can't change a rule.
-part rules_proofs
+part rules_proofs, rules_rust
 
 import ./costs { Layouts, Measurement, Workload }
-import ./layout { Alignment, Layout, Machine, next_multiple }
+import ./layout { Alignment, Layout, Machine, Spare, next_multiple }
 import ./schema { Boxes, Node, Scalar, Schema, SlotId }
 
 // A layout whose size has no limit.
-pub spec data Extent { size: Int, alignment: Alignment }
+pub spec data Extent {
+  size: Int,
+  alignment: Alignment,
+  spare: Unused = Unused {},
+  padding: Int = 0,
+}
 
 pub spec fn extent_of(layout: Layout) -> Extent {
-  Extent { size: layout.size, alignment: layout.alignment }
+  Extent {
+    size: layout.size,
+    alignment: layout.alignment,
+    spare: unused_of(layout.spare),
+    padding: layout.padding,
+  }
 }
 
 spec fn word(size: Alignment) -> Extent { Extent { size, alignment: size } }
@@ -52,6 +62,14 @@ pub spec fn in_sequence(fields: [Extent]) -> Extent {
 
 // Members that all begin at offset 0. The end isn't padded.
 pub spec fn overlaid(members: [Extent]) -> Extent {
+  claim every member in members {
+    member.size <= result.size and member.alignment <= result.alignment
+  }
+
+  claim result.size >= 0
+  claim result.size == 0 or any member in members { member.size == result.size }
+  claim result.alignment == 1 or any member in members { member.alignment == result.alignment }
+
   last = members.last() else return Extent { size: 0, alignment: 1 }
   others = overlaid(members[..members.size - 1])
   Extent { size: max(others.size, last.size), alignment: max(others.alignment, last.alignment) }
@@ -77,6 +95,13 @@ pub spec fn stored(workload: Workload, boxes: Boxes, layouts: Layouts, id: SlotI
 
 // A type's layout, given those of the types that it holds.
 pub spec fn type_extent(workload: Workload, boxes: Boxes, layouts: Layouts, node: Node) -> Extent {
+  match workload.machine.convention {
+    :c => c_extent(workload, boxes, layouts, node)
+    :rust => rust_extent(workload, boxes, layouts, node)
+  }
+}
+
+pub spec fn c_extent(workload: Workload, boxes: Boxes, layouts: Layouts, node: Node) -> Extent {
   machine = workload.machine
   parts = node.slots.map(id => stored(workload, boxes, layouts, id))
   item = parts.first() else word(1)
@@ -87,7 +112,7 @@ pub spec fn type_extent(workload: Workload, boxes: Boxes, layouts: Layouts, node
     :choice => c_struct([tag_extent(parts.size), c_union(parts)])
     :option if node.slots.first() is some(id) and is_boxed(boxes, id) => pointer(machine)
     :option => c_struct([word(1), item])
-    :array(length) => padded(Extent { ..item, size: item.size * length })
+    :array(length) => padded(Extent { size: item.size * length, alignment: item.alignment })
   }
 }
 
