@@ -30,6 +30,7 @@ pub fn Workload.measure(self, boxes: Boxes) -> Measurement {
 
 fn Workload.lay_out_all(self, boxes: Boxes) -> Layouts {
   claim if succeeds { rules.is_finite(@schema, boxes) }
+  claim if succeeds { rules.can_be_ordered(@schema, boxes) }
   claim if succeeds { rules.are_laid_out(self, boxes, result) }
   claim if fails :oversized(_) { not rules.can_be_laid_out(self, boxes) }
 

@@ -1,6 +1,6 @@
 // The rules of layout and memory, as README.md gives them, for claims to use. Nothing here runs,
 // and nothing calls the code that it judges, so a slip in that code can't change a rule.
-part rules_proofs, rules_rust
+part rules_compared, rules_proofs, rules_rust
 
 import ./costs { Layouts, Measurement, Workload }
 import ./layout { Alignment, Layout, Machine, Spare, next_multiple }
@@ -249,6 +249,7 @@ pub spec fn slot_hops(workload: Workload, boxes: Boxes, layouts: Layouts, at: In
 // Whether these boxes leave every type finite, and these are the sizes and totals that they give.
 pub spec fn is_exact(workload: Workload, boxes: Boxes, measured: Measurement) -> Bool {
   is_finite(workload.schema, boxes)
+    and can_be_ordered(workload.schema, boxes)
     and are_laid_out(workload, boxes, measured.layouts)
     and measured.bytes == total_bytes(workload, boxes, measured.layouts)
     and measured.hops == total_hops(workload, boxes, measured.layouts)

@@ -17,6 +17,10 @@ pub spec fn is_innermost_first(schema: Schema, boxes: Boxes, order: [u32]) -> Bo
     }
 }
 
+pub spec fn can_be_ordered(schema: Schema, boxes: Boxes) -> Bool {
+  any order: List<u32> { is_innermost_first(schema, boxes, order) }
+}
+
 // Where a type first comes in an order, or the order's size if it doesn't.
 pub spec fn position(order: [u32], at: Int) -> Int {
   claim 0 <= result <= order.size
