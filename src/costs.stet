@@ -123,11 +123,9 @@ pub fn Workload.lay_out(self, id: NodeId, boxes: Boxes, layouts: Layouts) -> Lay
 
 fn Workload.as_in_rust(self, node: Node, boxes: Boxes, layouts: Layouts) -> Layout {
   spec exact = rules.rust_extent(self, boxes, layouts, node)
-  claim fails == (exact.size > 1 << 56) by { cases node.shape }
+  claim fails == (exact.size > 1 << 56)
   claim if succeeds {
     extent_of(result) == exact and result.size % result.alignment == 0
-  } by {
-    cases node.shape
   }
 
   pointer = rust_layout.pointer(@machine)

@@ -81,7 +81,6 @@ proof fn order_is_ignored(a: Workload, b: Workload, boxes: Boxes, layouts: Layou
   claim rust_extent(a, boxes, layouts, first) == rust_extent(b, boxes, layouts, second)
 
   spec parts = second.slots.map(id => rust_stored(a, boxes, layouts, id))
-  prove parts == second.slots.map(id => rust_stored(b, boxes, layouts, id))
   permutation_map(first.slots, second.slots, id => rust_stored(a, boxes, layouts, id))
   struct_ignores_order(first.slots.map(id => rust_stored(a, boxes, layouts, id)), parts)
 }

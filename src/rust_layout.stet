@@ -82,11 +82,7 @@ fn greatest_alignment(parts: [Layout]) -> Alignment {
   claim result == rules.overlaid(extents_of(parts)).alignment
 
   var greatest: Alignment = 1
-  for at, part in parts {
-    invariant greatest == rules.overlaid(extents_of(parts)[..at]).alignment
-
-    greatest = max(greatest, part.alignment)
-  }
+  for part in parts { greatest = max(greatest, part.alignment) }
 
   greatest
 }
