@@ -149,14 +149,17 @@ fn Plan.lay_out_queued(edit self) {
     for at in 0..@holders[node].size {
       holder = @holders[node][at]
       is_boxed = @boxes[holder]
+      if not is_boxed {
+        @enqueue_owner(holder)
+        if @workload.schema.is_embedded(holder) { continue }  // It has nothing on the heap.
+      }
+
       @score.bytes += @workload.heap_bytes(holder, is_boxed, current)
         - @workload.heap_bytes(holder, is_boxed, previous)
       if can_change_hops {
         @score.hops += @workload.hops(holder, is_boxed, current)
           - @workload.hops(holder, is_boxed, previous)
       }
-
-      if not is_boxed { @enqueue_owner(holder) }
     }
   }
 }
