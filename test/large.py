@@ -7,19 +7,20 @@ import subprocess
 import time
 
 
-def report(label, types, samples):
+def report(label, types, samples, layout="c"):
     with open("types", "w") as file:
         file.write(types)
     start = time.monotonic()
-    run = subprocess.run([os.environ["PROGRAM"], "types"], input=samples, text=True,
-                         stdout=subprocess.PIPE, check=True, timeout=120)
-    print(f"{label}: {time.monotonic() - start:.2f} s", flush=True)
+    run = subprocess.run([os.environ["PROGRAM"], "--layout", layout, "types"], input=samples,
+                         text=True, stdout=subprocess.PIPE, check=True, timeout=120)
+    print(f"{label}, {layout}: {time.monotonic() - start:.2f} s", flush=True)
     return run.stdout
 
 
-def totals(label, types, samples):
+def totals(label, types, samples, layout="c"):
     """Returns the bytes before and after."""
-    row = re.search(r"^// bytes +([\d,]+) +([\d,]+)", report(label, types, samples), re.MULTILINE)
+    text = report(label, types, samples, layout)
+    row = re.search(r"^// bytes +([\d,]+) +([\d,]+)", text, re.MULTILINE)
     return tuple(int(number.replace(",", "")) for number in row.groups())
 
 
@@ -52,6 +53,13 @@ def unsampled_boxes(width):
     assert text.count("Box<") == text.count("no advice") == width
 
 
+def hidden_tag(width):
+    """The tag only hides in the String once every other variant is boxed."""
+    variants = ", ".join(f"V{n}([u8; 20])" for n in range(width))
+    types = f"enum E {{ Text(String), {variants} }}"
+    assert totals("hidden tag", types, 'E = Text("")', "rust") == (32, 24)
+
+
 def nested_types(depth):
     types = "".join(f"struct T{n}(u64, T{n + 1})\n" for n in range(depth))
     types += f"struct T{depth}(Option<[u64; 9]>)"
@@ -59,7 +67,7 @@ def nested_types(depth):
     assert totals("nested types", types, sample) == (8 * depth + 80, 8 * depth + 8)
 
 
-def tangle(type_count, variant_count):
+def tangle(type_count, variant_count, layout="c"):
     """Enums that hold each other at random, as in a very large syntax tree."""
     rng = random.Random(1)
     enums = [[rng.choices(range(type_count), k=rng.randint(1, 3)) for _ in range(variant_count)]
@@ -79,7 +87,7 @@ def tangle(type_count, variant_count):
     types = "".join(map(declaration, range(type_count)))
     roots = rng.choices(range(type_count), k=20_000)
     samples = "".join(f"T{root} = {value(root, 0)}\n" for root in roots)
-    before, after = totals(f"{type_count} tangled enums", types, samples)
+    before, after = totals(f"{type_count} tangled enums", types, samples, layout)
     assert after < before
 
 
@@ -91,3 +99,6 @@ unsampled_boxes(2000)
 nested_types(2000)
 tangle(5, 200)
 tangle(500, 6)
+hidden_tag(2000)
+tangle(5, 100, "rust")
+tangle(200, 6, "rust")
