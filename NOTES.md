@@ -28,7 +28,7 @@ None.
 - If there's room for only some of the unsampled boxes, the search chooses which stay. One that stays may end up inside a new box, if that saves memory.
 - A declared box on an inline field, on its variant, or on the item of its `Option` or array is an error in the input.
 - A value may take up to 2^56 bytes, or 2^31 with 4-byte pointers. A type that's larger as declared is reported and not repaired, and a box that keeps a type within that size isn't optional.
-- Infinite types are reported as too large if boxes on their cycles can't make them fit. Boxes elsewhere aren't tried. Nor is every choice tried on a cycle of empty structs through an `inline` array of length 0, so a huge array of one of those may be refused though it could fit.
+- Infinite types are reported as too large if boxes on their cycles can't make them fit. Boxes elsewhere aren't tried. Nor is every choice tried on a cycle of empty structs through an `inline` array of length 0, so a huge array of one of those may be refused though it could fit. Under `--layout rust` the same goes for a type that fits neither with every box on its cycles nor with those of "before", but would with a few whose absence lets a tag hide.
 - An array of length 0 still contains its item type, so it can be part of a cycle. Under `--layout c`, a box of a value of size 0 still takes a block.
 - An enum needs at least one variant, `Box<Box<T>>` is refused, and one field's type may nest 256 deep.
 - The revised declarations don't keep the comments or the spacing of the input.

@@ -71,24 +71,93 @@ can't be laid out, as when an `inline` mark is impossible, 2 for bad input and 3
 - `Box<T>`, or `box` before a variant, is a box that you have today. It may be taken away.
 - `inline` before a field keeps it in the bytes of the type that declares it.
 - `inline` before a variant stops it from being boxed as a whole. Its fields still may be.
+- `#[repr(C)]` before a struct keeps its fields in order under either layout, and is printed back.
+  It's refused anywhere else, as are other attributes.
 
 **Samples** are written `Type = value`, where the value is as Rust's derived `{:?}` prints it. Fields
 come in their declared order, and boxes aren't shown, so the same samples fit the revised types.
 
 ## How sizes are counted
 
-- Layout is C's. Fields keep their order, and a scalar is aligned to its size.
-- An enum is a tag and then a union. The tag has one byte, or more for over 256 variants.
-- An `Option` is such an enum, except that `Option<Box<T>>` is one pointer.
+Every size, total, saving and size limit goes by `--layout`, which is `c` or `rust`. Under both:
+
+- A scalar is aligned to its size.
+- An enum's tag has one byte, or more for over 256 variants.
 - A `Vec` or a `String` is three words and, unless it's empty, a block with no spare capacity.
 - A sample costs its own type's size, plus a block for each box and buffer in it.
 - A block is its contents plus `--header` (8), at least `--min-block` (32), rounded up to a multiple
   of `--granule` (16). Those defaults are glibc's for small blocks. `--pointer-size` is 8 or 4.
 
+### `--layout c`, the default
+
+- Fields keep their order, with C's padding.
+- An enum is a tag and then a union.
+- An `Option` is such an enum, except that `Option<Box<T>>` is one pointer.
+
+### `--layout rust`
+
+1. A struct's size is the sum of its fields' sizes, rounded up to their greatest alignment. A
+   variant is such a struct, or a box if it's boxed. An enum of one variant is just that variant,
+   and an `Option` is an enum of None and Some. A `#[repr(C)]` struct pads its own fields as C does,
+   but their types follow these rules, and they may still be boxed.
+2. Some types have *spare values*, held in a *width* of bytes:
+
+   | Type | Spare values | Width |
+   |-|-|-|
+   | `bool` | 254 | 1 |
+   | `char` | 2^32 − 1,114,112 | 4 |
+   | a box | 1 | a pointer's |
+   | `Vec`, `String` | 2^63, or 2^31 with 4-byte pointers | a pointer's |
+
+   Other scalars have none. An array has those of one item, or none at length 0. Any struct has
+   those of its field with the most, and of equals the narrowest.
+3. An enum of N variants, for N over 1, is normally *tagged*. Its size is the tag plus the greatest
+   unrounded sum of one variant's fields, rounded up to the greatest alignment of the tag and all
+   fields. The tag's unused values are its spare ones, at the tag's width.
+4. It may instead *hide* its tag in its largest variant, the first of equals. Its alignment is then
+   the greatest of its variants', and its size is that variant's, rounded up to this. That variant
+   needs N − 1 spare values, and every other variant's size plus their width must fit in the enum's
+   size. The spare values that remain are the enum's. It hides its tag just when that's possible and
+   strictly smaller.
+5. A box or a Vec whose contents take 0 bytes costs no block and no hop.
+
+These rules define the layout, though **the real compiler occasionally finds no room to hide a tag
+where they do.** With `#[repr(C)] struct M(u32, bool, u32)`, they give
+`enum E { A(M), B(u32, u32) }` 12 bytes. rustc 1.95 gives it 16, since B fits on neither side of the
+bool.
+
+A box can pay just by letting a tag hide, even on a value no larger than a pointer. A variant of one
+field gets any new box on that field, though a `box` that you declared may stay.
+
+    tmp/boxplan --layout rust example/slots.types example/slots.samples
+
+```
+// layout: rust
+
+enum Slot {
+  Empty,
+  Used(Box<u64>),
+}
+
+struct Table(Vec<Slot>);
+
+// place        advice  reason
+// Slot.Used.0  box     saves 48 bytes
+
+// type   values  size before  size after
+// Slot       10           16           8
+// Table       1           24          24
+
+// total           before  after  change
+// bytes              200    152     -48
+// reference hops       1      2      +1
+```
+
 ## What's proved, checked and tested
 
 The proofs begin with the types and the counts that were read, and end with the advice, before it's
-printed. They're about runs that give advice. src/rules.stet states the rules that they use.
+printed. They're about runs that give advice. src/rules.stet and its parts state the rules that
+they use. All that follows covers both layouts, unless it names one.
 
 **Proved,** both before and after:
 
@@ -97,6 +166,13 @@ printed. They're about runs that give advice. src/rules.stet states the rules th
 - The bytes and the hops are the exact sums over the counts of samples, of each place's values, and
   of the lengths of Vecs and Strings.
 - No type that's given a size contains itself, at any depth.
+
+With the same boxes, wherever the types can be measured both ways, it's proved that:
+
+- No type is larger under `--layout rust` than under `--layout c`.
+- Under `--layout rust`, reordering fields changes no size, unless they're a `#[repr(C)]` struct's.
+
+That types which fit under C's layout, or in one order, then fit the other way is only tested.
 
 It's also proved that measuring a choice of boxes calls it too large only if it is. That the search
 always finds a choice that can be measured is only tested, and it would crash if it didn't.
@@ -126,19 +202,24 @@ one value at a time:
 - That an enum whose variants each hold one array gets the least memory that it could.
 - That the boxes which "before" adds are the ones described above. Where those wouldn't fit, the
   model only checks that each box that's added instead is needed.
+- That under `--layout rust` no variant of one field gets a new box, and no one further box that's
+  allowed would save memory.
 - That marks are called impossible just when they are, and that the right ones are named.
 
 The random types have every scalar, enums of around 256 variants, and arrays near the limit on a
-size. One set of types is also compared with a C compiler and glibc.
+size. One set of types is also compared with a C compiler and glibc, and another with rustc.
 
 **The search isn't exhaustive.** On 1,246 small random schemas it found the least possible memory
-for all but 5, where it was 3% to 68% over. On rare occasions, a few boxes that each save memory
-would save more if they were all taken away.
+for all but 5, where it was 3% to 68% over. Under `--layout rust` it missed on 48 of 7,230, by up to
+50%. On rare occasions, a few boxes that each save memory would save more if they were all taken
+away.
 
 Samples are read at about 100 MB a second, and may be any depth. Each file has to fit in memory. The
 search's time grows with the square of the declarations' size, or a little faster, and wide enums
 are the slowest. Types that declare a box are searched twice, and may be searched again after
-unsampled boxes are put back.
+unsampled boxes are put back. The times below are for `--layout c`. The search under `--layout rust`
+takes 2 to 20 times as long on such types, and about a minute for the first row. It also tries a box
+on every small field, so one type with tens of thousands of those can take over a minute.
 
 | Recursive variants | Time |
 |-|-|

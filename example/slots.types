@@ -1,0 +1,6 @@
+enum Slot {
+  Empty,
+  Used(u64),
+}
+
+struct Table(Vec<Slot>);
