@@ -1,7 +1,7 @@
 # Notes
 
 ## Open questions
-None.
+- Should an attribute that changes the real layout be refused, or get a warning? The ticket says that attributes are passed over, so `#[repr(u8)]`, `#[repr(C, packed)]`, `#[repr(align(64))]` and `#[cfg(...)]` are printed back and change no number. The compiler's sizes for such a type can differ from the report's.
 
 ## Rules that must always hold
 1. Every type that I get back has a finite size.
@@ -14,6 +14,8 @@ None.
 8. "Before" is the exact cost of my samples with my own boxes and those that README.md says are added on cycles, and "after" never takes more bytes.
 9. With the same boxes, no type is larger under `--layout rust` than under `--layout c`.
 10. Under `--layout rust`, with the same boxes, reordering fields changes no size, unless they're a `#[repr(C)]` struct's.
+11. Each attribute and visibility comes back on the item that I wrote it on, and the output is still a valid file of types.
+12. Apart from `#[repr(C)]`, my attributes and visibilities change neither the advice nor any number.
 
 ## Other rules
 - A run with no samples is refused.
@@ -22,7 +24,10 @@ None.
 - Every size, saving and size limit goes by the chosen layout, "before" included. README.md's rules define `--layout rust`, even where the real compiler gets another size.
 - Under `--layout rust`, a variant of one field gets any new box on that field, and a variant of none gets no new box. A `box` that was declared on either may stay.
 - Under `--layout rust`, the search tries boxes that gain only by letting a tag hide, even on a value no larger than a pointer.
-- `#[repr(C)]` may have spaces between its tokens. Anywhere but directly before a struct, as when it's doubled or in the samples, it's bad input, and the message names it. Other attributes are refused.
+- `#[repr(C)]` may have spaces and comments between its tokens, and is printed without them. Anywhere but among a struct's attributes, or when it's doubled or in the samples, it's bad input, and the message names it.
+- Any attribute may have spaces after its `#`. `#![...]` is refused, and one that's never closed is reported at its `#`.
+- Quoted text in an attribute is as in Rust, with byte and C strings, so the `'` of a lifetime opens none. Only square brackets have to match, and `/* */` isn't a comment.
+- `pub` is still a name where nothing that it could mark follows, as in `pub: u8` or a variant `pub(u8)`. `pub(self)` and `pub(in path)` are refused.
 - Each box is judged while the others stay. The search needn't find the least memory, or every group of boxes that would be better gone.
 - Between choices that take the same memory, the search prefers fewer hops, and then fewer boxes, except that unsampled boxes stay.
 - If there's room for only some of the unsampled boxes, the search chooses which stay. One that stays may end up inside a new box, if that saves memory.
@@ -31,4 +36,4 @@ None.
 - Infinite types are reported as too large if boxes on their cycles can't make them fit. Boxes elsewhere aren't tried. Nor is every choice tried on a cycle of empty structs through an `inline` array of length 0, so a huge array of one of those may be refused though it could fit. Under `--layout rust` the same goes for a type that fits neither with every box on its cycles nor with those of "before", but would with a few whose absence lets a tag hide.
 - An array of length 0 still contains its item type, so it can be part of a cycle. Under `--layout c`, a box of a value of size 0 still takes a block.
 - An enum needs at least one variant, `Box<Box<T>>` is refused, and one field's type may nest 256 deep.
-- The revised declarations don't keep the comments or the spacing of the input.
+- The revised declarations don't keep the comments or the spacing of the input, except inside an attribute, whose later lines aren't indented anew.
