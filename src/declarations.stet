@@ -1,6 +1,7 @@
 // Reads type declarations, which are written much as in Rust.
 import scan { Scanner }
-import ./schema { Mark, Node, NodeId, Scalar, Schema, Shape, Slot, SlotId }
+import ./attributes
+import ./schema { Mark, Node, NodeId, Prefix, Scalar, Schema, Shape, Slot, SlotId }
 import ./tokens { expect_name, is_at_name, name_bytes, next_item, next_offset }
 
 // `mentions` has each type's node from the moment that it's named, which may be before its
@@ -42,9 +43,17 @@ fn is_built_in(name: Str) -> Bool {
 }
 
 fn Parser.declaration(edit self) {
-  is_repr_c = @eat_struct_mark()
-  is_enum = @input.eat_keyword("enum", name_bytes)
-  if not is_enum and not @input.eat_keyword("struct", name_bytes) {
+  var prefix = Prefix { attributes: attributes.eat_plain(edit @input) }
+  repr_c_start = next_offset(edit @input)
+  is_repr_c = tokens.eat_repr_c(edit @input)
+  if is_repr_c {
+    prefix.attributes.push("#[repr(C)]")
+    prefix.attributes.append(attributes.eat_plain(edit @input))
+  }
+
+  is_struct = @input.eat_keyword("struct", name_bytes)
+  if is_repr_c and not is_struct { fail @input.error_at(repr_c_start, tokens.misplaced_repr_c) }
+  if not is_struct and not @input.eat_keyword("enum", name_bytes) {
     fail @input.error("expected `struct` or `enum`")
   }
 
@@ -57,18 +66,9 @@ fn Parser.declaration(edit self) {
   node = @named_node(name, start)
   @schema.types[name] = node
   @schema.nodes[node].is_repr_c = is_repr_c
-  if is_enum { @variants(node, name) } else { @fields(node, name) }
+  @keep_prefix(name, prefix)
+  if is_struct { @fields(node, name) } else { @variants(node, name) }
   _ = @input.eat_token(";")
-}
-
-// Consumes `#[repr(C)]` if a struct follows.
-fn Parser.eat_struct_mark(edit self) -> Bool {
-  var ahead = copy @input
-  if not tokens.eat_repr_c(edit ahead) { return false }
-  after_mark = ahead
-  is_mark = ahead.eat_keyword("struct", name_bytes)
-  if is_mark { @input = after_mark }
-  is_mark
 }
 
 fn Parser.variants(edit self, owner: NodeId, owner_path: Str) {
@@ -81,12 +81,14 @@ fn Parser.variants(edit self, owner: NodeId, owner_path: Str) {
 }
 
 fn Parser.variant(edit self, owner: NodeId, owner_path: Str) {
+  prefix = Prefix { attributes: attributes.eat_plain(edit @input) }
   start = next_offset(edit @input)
   var mark: Mark = :unmarked
   if @eat_mark("inline") { mark = :inline } else if @eat_mark("box") { mark = :boxed }
 
   name = expect_name(edit @input, "a variant")
   path = @new_path(owner_path, name, start)
+  @keep_prefix(path, prefix)
   payload = @add_node(:record, name)
   @fields(payload, path)
   if @schema.nodes[payload].slots.any(field => @schema.slots[field].mark.is_pinned) {
@@ -107,11 +109,13 @@ fn Parser.fields(edit self, owner: NodeId, owner_path: Str) {
 
   var count = 0
   while next_item(edit @input, if is_tuple { ")" } else { "}" }, is_first: count == 0) {
+    prefix = Prefix { attributes: attributes.eat_plain(edit @input) }
     start = next_offset(edit @input)
     mark: Mark = if @eat_mark("inline") { :inline } else { :unmarked }
     name: Text = if is_tuple { "{count}" } else { expect_name(edit @input, "a field") }
     if is_tuple { @schema.nodes[owner].shape = :tuple } else { @input.expect_token(":") }
     path = @new_path(owner_path, name, start)
+    @keep_prefix(path, prefix)
     @slot(Place { owner, name, path, mark })
     count += 1
   }
@@ -188,6 +192,10 @@ fn Parser.new_path(edit self, owner_path: Str, name: Str, offset: Size) -> Text 
   if @paths.has(path) { fail @input.error_at(offset, "{path} is declared twice") }
   @paths.add(path)
   path
+}
+
+fn Parser.keep_prefix(edit self, path: Str, take prefix: Prefix) {
+  if prefix != (Prefix {}) { @schema.prefixes[path] = prefix }
 }
 
 // The node is an empty record until its declaration is read.

@@ -70,11 +70,37 @@ test "`#[repr(C)]` is refused by name, anywhere but before a struct" {
 
 test "`#[repr(C)]` can't be doubled, and isn't blamed for a mistake beside it" {
   expect problem("#[repr(C)] #[repr(C)] struct S;") == "1:1: {misplaced}"
+  expect problem("#[a] #[repr(C)] #[b] #[repr(C)] struct S;") == "1:6: {misplaced}"
   expect problem("struct u8 #[repr(C)] struct S;") == "1:8: there's already a type named u8"
 }
 
-test "other attributes are refused" {
-  attribute =
-    each("#[derive(Debug)]", "#[repr(u8)]", "#[repr(c)]", "#[repr(C, packed)]", "#[repr(C)")
-  expect problem("{attribute} struct S;") == "1:1: expected `struct` or `enum`"
+test "`#[repr(C)]` is still refused among the attributes of anything but a struct" {
+  (before, after) = each(
+    ("", `enum E { A }`),
+    ("", ""),
+    ("struct S(", "u8)"),
+    (`struct S { `, `a: u8 }`),
+    (`enum E { `, `A }`),
+    (`enum E { A(`, `u8) }`),
+  )
+
+  expect problem("{before}#[a] #[repr(C)] #[b] {after}") == "1:{before.size + 6}: {misplaced}"
+}
+
+test "no other attribute means `#[repr(C)]`" {
+  attribute = each("#[derive(Debug)]", "#[repr(u8)]", "#[repr(c)]", "#[repr(C, packed)]")
+  expect not parse("{attribute} struct S;").nodes.any(node => node.is_repr_c)
+  expect parse("{attribute} #[repr(C)] {attribute} struct S;").nodes.all(node => node.is_repr_c)
+}
+
+test "an attribute has to be closed, and to come first before a type, a variant or a field" {
+  expect problem("#[repr(C) struct S;") == "1:1: this attribute is never closed"
+  expect problem("struct S; #[a]") == "1:15: expected `struct` or `enum`"
+  expect problem("struct S(u8, #[a])") == "1:18: expected a type"
+  expect problem(`struct S { #[a] }`) == "1:17: expected a field"
+  expect problem(`enum E { A, #[a] }`) == "1:18: expected a variant"
+  expect problem(`struct S { a: #[a] u8 }`) == "1:15: expected a type"
+  expect problem("struct S(Vec<#[a] u8>)") == "1:14: expected a type"
+  expect problem("struct S(inline #[a] u8)") == "1:17: expected `,` or `)`"
+  expect problem(`enum E { box #[a] A }`) == "1:14: expected `,` or `}`"
 }

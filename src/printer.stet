@@ -3,18 +3,21 @@ import ./schema { Boxes, Node, Schema, SlotId }
 
 type Printer { schema: read Schema, boxes: read Boxes }
 
+const next_line_in_block = "\n  "
+
 pub fn declarations_text(schema: Schema, boxes: Boxes) -> Text {
   printer = Printer { schema, boxes }
   schema.types.map((_, id) => printer.declaration(schema.nodes[id])).join("\n")
 }
 
 fn Printer.declaration(self, node: Node) -> Text {
+  prefix = @prefix(node.name, "\n")
   if node.shape is :choice {
-    return block("enum {node.name}", node.slots.map(id => @variant(id)))
+    return block("{prefix}enum {node.name}", node.slots.map(id => @variant(id)))
   }
 
-  heading = "{if node.is_repr_c { "#[repr(C)]\n" } else { "" }}struct {node.name}"
-  fields = @fields(node)
+  heading = "{prefix}struct {node.name}"
+  fields = @fields(node, if node.shape is :tuple { " " } else { next_line_in_block })
   if fields.is_empty() { return "{heading};\n" }
   if node.shape is :tuple { return "{heading}({fields.join(", ")});\n" }
   block(heading, fields)
@@ -27,17 +30,24 @@ fn block(heading: Str, items: [Text]) -> Text {
 
 fn Printer.variant(self, id: SlotId) -> Text {
   payload = @schema.nodes[@schema.slots[id].target]
-  heading = "{if @boxes[id] { "box " } else { @inline_mark(id) }}{payload.name}"
-  fields = @fields(payload).join(", ")
+  prefix = @prefix(@schema.slots[id].path, next_line_in_block)
+  heading = "{prefix}{if @boxes[id] { "box " } else { @inline_mark(id) }}{payload.name}"
+  fields = @fields(payload, " ").join(", ")
   if fields.is_empty() { return heading }
   if payload.shape is :tuple { "{heading}({fields})" } else { "{heading} \{ {fields} }" }
 }
 
-fn Printer.fields(self, node: Node) -> List<Text> {
+fn Printer.fields(self, node: Node, after_attribute: Str) -> List<Text> {
   node.slots.map(id => {
     label = if node.shape is :tuple { "" } else { "{@schema.slots[id].name}: " }
-    "{@inline_mark(id)}{label}{@slot_type(id)}"
+    prefix = @prefix(@schema.slots[id].path, after_attribute)
+    "{prefix}{@inline_mark(id)}{label}{@slot_type(id)}"
   })
+}
+
+fn Printer.prefix(self, path: Str, after_attribute: Str) -> Text {
+  prefix = @schema.prefixes.get(path) else return ""
+  prefix.attributes.map(attribute => "{attribute}{after_attribute}").join("")
 }
 
 fn Printer.inline_mark(self, id: SlotId) -> Str {

@@ -34,3 +34,45 @@ test "`#[repr(C)]` is printed on the line above its struct" {
   expect declarations_text(schema, schema.declared_boxes())
     == "struct A(S);\n\n#[repr(C)]\n{declaration}\n\nstruct B;\n"
 }
+
+fn reprinted(text: Str) -> Text {
+  schema = declarations.parse(text)
+  declarations_text(schema, schema.declared_boxes())
+}
+
+test "attributes go above a type, a variant or a struct's named field, and beside other fields" {
+  text = `
+    #[a]
+    # [ b ]
+    struct Unit;
+
+    #[c]
+    #[repr(C)]
+    #[c]
+    struct Pair(#[d] #[e] inline u8, #[f] Box<[u8; 2]>);
+
+    struct Tree {
+      #[g(
+     1, // ]
+          )]
+      #[h]
+      inline pair: Pair,
+      unit: Unit,
+    }
+
+    #[i]
+    enum Shape {
+      #[j]
+      #[k]
+      Pair,
+      #[l]
+      box Line(f32, #[m] f32),
+      Label { #[n] #[o] inline text: String },
+    }
+    `
+  expect reprinted(text) == "{text}\n"
+}
+
+test "an attribute keeps its own line endings" {
+  expect reprinted("#[a(\r\n\tb)]\r\nstruct S;\r\n") == "#[a(\r\n\tb)]\nstruct S;\n"
+}

@@ -58,8 +58,17 @@ pub table Mark   | is_pinned: Bool {
 // `path` names the slot in messages, as in `Expr.Call.arguments[]`.
 pub data Slot { name: Text, path: Text, owner: NodeId, target: NodeId, mark: Mark }
 
-// `types` has the declared types, in the order of their declarations.
-pub data Schema { nodes: List<Node> = [], slots: List<Slot> = [], types: Map<Text, NodeId> = Map() }
+// What stands before a type, a variant or a field only to be printed back.
+pub data Prefix { attributes: List<Text> = [] }
+
+// `types` has the declared types, in the order of their declarations. `prefixes` has those that
+// aren't empty, by a type's name or a slot's path.
+pub data Schema {
+  nodes: List<Node> = [],
+  slots: List<Slot> = [],
+  types: Map<Text, NodeId> = Map(),
+  prefixes: Map<Text, Prefix> = Map(),
+}
 
 pub fn Schema.declared_boxes(self) -> Boxes { Boxes.filled_by(@slots, slot => slot.mark is :boxed) }
 

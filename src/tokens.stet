@@ -34,6 +34,8 @@ pub fn next_item(edit input: Scanner, close: Str, is_first: Bool) -> Bool {
   true
 }
 
+pub const misplaced_repr_c = "`#[repr(C)]` can only come directly before a struct's declaration"
+
 // Consumes all of `#[repr(C)]`, or nothing.
 pub fn eat_repr_c(edit input: Scanner) -> Bool {
   var ahead = input
@@ -49,8 +51,5 @@ pub fn eat_repr_c(edit input: Scanner) -> Bool {
 pub fn blame_repr_c(input: Scanner, take error: ParseError) -> ParseError {
   var ahead = input
   if error.offset < input.offset() or not eat_repr_c(edit ahead) { return error }
-  ParseError {
-    ..error,
-    message: "`#[repr(C)]` can only come directly before a struct's declaration",
-  }
+  ParseError { ..error, message: misplaced_repr_c }
 }
