@@ -1,7 +1,7 @@
 // Reads type declarations, which are written much as in Rust.
 import scan { Scanner }
 import ./attributes
-import ./schema { Mark, Node, NodeId, Prefix, Scalar, Schema, Shape, Slot, SlotId }
+import ./schema { Mark, Node, NodeId, Prefix, Scalar, Schema, Shape, Slot, SlotId, Visibility }
 import ./tokens { expect_name, is_at_name, name_bytes, next_item, next_offset }
 
 // `mentions` has each type's node from the moment that it's named, which may be before its
@@ -51,6 +51,7 @@ fn Parser.declaration(edit self) {
     prefix.attributes.append(attributes.eat_plain(edit @input))
   }
 
+  prefix.visibility = @visibility()
   is_struct = @input.eat_keyword("struct", name_bytes)
   if is_repr_c and not is_struct { fail @input.error_at(repr_c_start, tokens.misplaced_repr_c) }
   if not is_struct and not @input.eat_keyword("enum", name_bytes) {
@@ -67,8 +68,28 @@ fn Parser.declaration(edit self) {
   @schema.types[name] = node
   @schema.nodes[node].is_repr_c = is_repr_c
   @keep_prefix(name, prefix)
-  if is_struct { @fields(node, name) } else { @variants(node, name) }
+  if is_struct { @fields(node, name, is_variant: false) } else { @variants(node, name) }
   _ = @input.eat_token(";")
+}
+
+// As with a mark, `pub` is left to be a name unless something that it could apply to follows.
+fn Parser.visibility(edit self) -> Visibility {
+  var ahead = @input
+  is_visibility = ahead.eat_keyword("pub", name_bytes)
+    and (is_at_name(edit ahead) or ahead.peek_byte() is some('(' | '[' | '#'))
+  if not is_visibility { return :private }
+
+  @input = ahead
+  if not @input.eat_token("(") { return :public }
+  start = next_offset(edit @input)
+  visibility: Visibility = match @input.eat_word(name_bytes) {
+    "crate" => :in_crate
+    "super" => :in_super
+    else => fail @input.error_at(start, "expected `crate` or `super`")
+  }
+
+  @input.expect_token(")")
+  visibility
 }
 
 fn Parser.variants(edit self, owner: NodeId, owner_path: Str) {
@@ -90,7 +111,13 @@ fn Parser.variant(edit self, owner: NodeId, owner_path: Str) {
   path = @new_path(owner_path, name, start)
   @keep_prefix(path, prefix)
   payload = @add_node(:record, name)
-  @fields(payload, path)
+  @fields(payload, path, is_variant: true)
+
+  // Only the name after it tells `pub(crate)` from a variant that's named `pub`.
+  if name == "pub" and is_at_name(edit @input) {
+    fail @input.error_at(start, "a variant can't be `pub`")
+  }
+
   if @schema.nodes[payload].slots.any(field => @schema.slots[field].mark.is_pinned) {
     if mark is :boxed {
       fail @input.error_at(start, "{path} is boxed, but has an inline field")
@@ -103,14 +130,19 @@ fn Parser.variant(edit self, owner: NodeId, owner_path: Str) {
 }
 
 // Reads named fields in braces, numbered fields in parentheses, or nothing.
-fn Parser.fields(edit self, owner: NodeId, owner_path: Str) {
+fn Parser.fields(edit self, owner: NodeId, owner_path: Str, is_variant: Bool) {
   is_tuple = @input.eat_token("(")
   if not is_tuple and not @input.eat_token("\{") { return }
 
   var count = 0
   while next_item(edit @input, if is_tuple { ")" } else { "}" }, is_first: count == 0) {
-    prefix = Prefix { attributes: attributes.eat_plain(edit @input) }
+    var prefix = Prefix { attributes: attributes.eat_plain(edit @input) }
     start = next_offset(edit @input)
+    prefix.visibility = @visibility()
+    if is_variant and prefix.visibility is not :private {
+      fail @input.error_at(start, "a variant's field can't be `pub`")
+    }
+
     mark: Mark = if @eat_mark("inline") { :inline } else { :unmarked }
     name: Text = if is_tuple { "{count}" } else { expect_name(edit @input, "a field") }
     if is_tuple { @schema.nodes[owner].shape = :tuple } else { @input.expect_token(":") }

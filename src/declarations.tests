@@ -104,3 +104,26 @@ test "an attribute has to be closed, and to come first before a type, a variant 
   expect problem("struct S(inline #[a] u8)") == "1:17: expected `,` or `)`"
   expect problem(`enum E { box #[a] A }`) == "1:14: expected `,` or `}`"
 }
+
+test "a variant and its fields have no visibility" {
+  visibility = each("pub", "pub(crate)", "pub ( super )")
+  expect problem("enum E \{ #[a] {visibility} A }") == "1:15: a variant can't be `pub`"
+  expect problem("enum E \{ {visibility} box A(u8) }") == "1:10: a variant can't be `pub`"
+  expect problem("enum E \{ A({visibility} u8) }") == "1:12: a variant's field can't be `pub`"
+  expect problem("enum E \{ A \{ {visibility} a: u8 } }")
+    == "1:14: a variant's field can't be `pub`"
+}
+
+test "a visibility is one of the three, and comes once, between the attributes and any mark" {
+  expect problem("pub(self) struct S;") == "1:5: expected `crate` or `super`"
+  expect problem("struct S(pub(in a) u8)") == "1:14: expected `crate` or `super`"
+  expect problem("pub(crate struct S;") == "1:11: expected `)`"
+  expect problem("pub pub struct S;") == "1:5: expected `struct` or `enum`"
+  expect problem("pub #[a] struct S;") == "1:5: expected `struct` or `enum`"
+  expect problem("pub #[repr(C)] struct S;") == "1:5: {misplaced}"
+  expect problem(`#[repr(C)] pub enum E { A }`) == "1:1: {misplaced}"
+  expect problem(`struct S { inline pub a: u8 }`) == "1:23: expected `:`"
+  expect problem("struct S(Vec<pub u8>)") == "1:18: expected `>`"
+  expect problem("struct S(pub(crate))") == "1:20: expected a type"
+  expect problem("struct S; pub") == "1:11: expected `struct` or `enum`"
+}

@@ -48,6 +48,7 @@ fn Printer.fields(self, node: Node, after_attribute: Str) -> List<Text> {
 fn Printer.prefix(self, path: Str, after_attribute: Str) -> Text {
   prefix = @schema.prefixes.get(path) else return ""
   prefix.attributes.map(attribute => "{attribute}{after_attribute}").join("")
+    + prefix.visibility.printed
 }
 
 fn Printer.inline_mark(self, id: SlotId) -> Str {

@@ -76,3 +76,44 @@ test "attributes go above a type, a variant or a struct's named field, and besid
 test "an attribute keeps its own line endings" {
   expect reprinted("#[a(\r\n\tb)]\r\nstruct S;\r\n") == "#[a(\r\n\tb)]\nstruct S;\n"
 }
+
+test "a visibility is printed in its usual spelling" {
+  (written, printed) =
+    each(("pub\n", "pub"), ("pub ( crate )", "pub(crate)"), ("pub // a\n(super)", "pub(super)"))
+
+  expect reprinted("struct A #[a]{written}enum E \{ V }")
+    == "struct A;\n\n#[a]\n{printed} enum E \{\n  V,\n}\n"
+  expect reprinted("{written}struct S({written}[u8; 2], u8, #[a]{written}inline u8)")
+    == "{printed} struct S({printed} [u8; 2], u8, #[a] {printed} inline u8);\n"
+  expect reprinted("struct S \{ #[a]{written}inline a: u8 }")
+    == "struct S \{\n  #[a]\n  {printed} inline a: u8,\n}\n"
+}
+
+test "a type, a variant or a field may be named `pub`" {
+  text = `
+    struct crate;
+
+    struct pub {
+      pub: crate,
+      pub inline: crate,
+      public: crate,
+    }
+
+    struct S(pub, pub pub, inline pub, pub inline pub, Vec<pub>);
+
+    enum A {
+      pub,
+      B(pub, inline pub),
+      C { pub: pub },
+    }
+
+    enum B {
+      pub(crate),
+    }
+
+    enum C {
+      box pub(crate),
+    }
+    `
+  expect reprinted(text) == "{text}\n"
+}

@@ -58,8 +58,15 @@ pub table Mark   | is_pinned: Bool {
 // `path` names the slot in messages, as in `Expr.Call.arguments[]`.
 pub data Slot { name: Text, path: Text, owner: NodeId, target: NodeId, mark: Mark }
 
+pub table Visibility | printed: Str {
+  private            | ""
+  public             | "pub "
+  in_crate           | "pub(crate) "
+  in_super           | "pub(super) "
+}
+
 // What stands before a type, a variant or a field only to be printed back.
-pub data Prefix { attributes: List<Text> = [] }
+pub data Prefix { attributes: List<Text> = [], visibility: Visibility = :private }
 
 // `types` has the declared types, in the order of their declarations. `prefixes` has those that
 // aren't empty, by a type's name or a slot's path.
