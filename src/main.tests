@@ -504,3 +504,221 @@ test "empty contents take no block, with 4-byte pointers" with scenarios {
     `
   expect_report("--pointer-size 4 --layout rust", declared, samples, printed)
 }
+
+test "a derived `pub` struct comes back with its attribute and visibilities" with scenarios {
+  declared = `
+    /// Someone who can sign in.
+    #[derive(Debug, Clone)]
+    pub struct User {
+        pub id: u32,
+        pub(crate) name: String,
+    }
+    `
+  samples = `User = User { id: 1, name: "ann" }`
+  printed = `
+    #[derive(Debug, Clone)]
+    pub struct User {
+      pub id: u32,
+      pub(crate) name: String,
+    }
+
+    // type  values  size before  size after
+    // User       1           32          32
+
+    // total           before  after  change
+    // bytes               64     64       0
+    // reference hops       1      1       0
+    `
+  expect_report("", declared, samples, printed)
+}
+
+test "a field's attribute stays before its new box" with scenarios {
+  declared = `
+    #[derive(Debug, Default)] #[non_exhaustive] pub enum Slot { #[default] Empty, Used(#[allow(dead_code)] u64) }
+    #[derive(Debug)]
+    pub ( super ) struct Table(#[doc(hidden)] #[allow( unused )] pub Vec<Slot>);
+    `
+  samples =
+    `Table = Table([Empty, Empty, Empty, Empty, Empty, Empty, Empty, Empty, Empty, Used(7)])`
+  printed = `
+    // layout: rust
+
+    #[derive(Debug, Default)]
+    #[non_exhaustive]
+    pub enum Slot {
+      #[default]
+      Empty,
+      Used(#[allow(dead_code)] Box<u64>),
+    }
+
+    #[derive(Debug)]
+    pub(super) struct Table(#[doc(hidden)] #[allow( unused )] pub Vec<Slot>);
+
+    // place        advice  reason
+    // Slot.Used.0  box     saves 48 bytes
+
+    // type   values  size before  size after
+    // Slot       10           16           8
+    // Table       1           24          24
+
+    // total           before  after  change
+    // bytes              200    152     -48
+    // reference hops       1      2      +1
+    `
+  expect_report("--layout rust", declared, samples, printed)
+}
+
+test "`#[repr(C)]` keeps its meaning among other attributes" with scenarios {
+  declared = `
+    #[derive(Debug)]
+    #[ repr(C) ]
+    #[must_use]
+    pub struct Wire(pub u8, pub u64, u8);
+    #[derive(Debug)]
+    pub struct Row(u8, u64, u8);
+    `
+  samples = `
+    Wire = Wire(1, 2, 3)
+    Row = Row(1, 2, 3)
+    `
+  printed = `
+    // layout: rust
+
+    #[derive(Debug)]
+    #[repr(C)]
+    #[must_use]
+    pub struct Wire(pub u8, pub u64, u8);
+
+    #[derive(Debug)]
+    pub struct Row(u8, u64, u8);
+
+    // type  values  size before  size after
+    // Wire       1           24          24
+    // Row        1           16          16
+
+    // total           before  after  change
+    // bytes               40     40       0
+    // reference hops       0      0       0
+    `
+  expect_report("--layout rust", declared, samples, printed)
+}
+
+test "attributes and visibility come before `inline` and `box`" with scenarios {
+  declared = `
+    #[derive(Debug)]
+    pub struct Line { #[doc(hidden)] pub inline at: [u32; 2], #[deprecated] #[allow(unused)] pub n: Box<u32>, value: Expr }
+    #[derive(Debug)]
+    pub enum Expr {
+        #[doc(alias = "Int")] inline Num(i64),
+        #[non_exhaustive]
+        Add {
+            #[doc(hidden)]
+            left: Expr,
+            right: Expr,
+        },
+    }
+    `
+  samples = `Line = Line { at: [1, 2], n: 3, value: Add { left: Num(1), right: Num(2) } }`
+  printed = `
+    #[derive(Debug)]
+    pub struct Line {
+      #[doc(hidden)]
+      pub inline at: [u32; 2],
+      #[deprecated]
+      #[allow(unused)]
+      pub n: u32,
+      value: Expr,
+    }
+
+    #[derive(Debug)]
+    pub enum Expr {
+      #[doc(alias = "Int")]
+      inline Num(i64),
+      #[non_exhaustive]
+      box Add { #[doc(hidden)] left: Expr, right: Expr },
+    }
+
+    // place     advice  reason
+    // Line.n    unbox   a box here saves nothing
+    // Expr.Add  box     breaks a cycle
+
+    // type  values  size before  size after
+    // Line       1           40          32
+    // Expr       3           24          16
+
+    // total           before  after  change
+    // bytes              136     80     -56
+    // reference hops       3      1      -2
+
+    // As declared, some types were infinite, so "before" has 2 boxes added.
+    `
+  expect_report("", declared, samples, printed)
+}
+
+test "brackets don't count in an attribute's comments and quoted text" with scenarios {
+  declared = `
+    #[derive(
+        Debug, // and not ]
+        Clone,
+    )]
+    enum Token {
+        #[token("]")] #[short(']')] // dropped
+        Close,
+        #[pattern(r#""[^"]*" ]"#)]
+        #[doc = "a \"[\" // b"]
+        Text(u8),
+        Digit(#[range([1, 9])] u8),
+    }
+    `
+  samples = `Token = Close`
+  printed = `
+    #[derive(
+        Debug, // and not ]
+        Clone,
+    )]
+    enum Token {
+      #[token("]")]
+      #[short(']')]
+      Close,
+      #[pattern(r#""[^"]*" ]"#)]
+      #[doc = "a \"[\" // b"]
+      Text(u8),
+      Digit(#[range([1, 9])] u8),
+    }
+
+    // type   values  size before  size after
+    // Token       1            2           2
+
+    // total           before  after  change
+    // bytes                2      2       0
+    // reference hops       0      0       0
+    `
+  expect_report("", declared, samples, printed)
+}
+
+test "a misplaced `pub` or attribute is bad input" with scenarios {
+  with_tool(() => {
+    write_file("a.types", "#[derive(Debug)]\npub enum E \{\n    pub A(u8),\n}\n")
+    expect run_command("a.types", input: "E = A(1)\n")
+      == refusal(2, "a.types:3:5: a variant can't be `pub`")
+
+    write_file("a.types", "pub struct S(u8);\n#[derive(Debug) struct T(u8);")
+    expect run_command("a.types", input: "S = S(1)\n")
+      == refusal(2, "a.types:2:1: this attribute is never closed")
+
+    write_file("a.types", "#[derive(Debug)]\n#[repr(C)]\npub enum E \{ A, B(u8) }\n")
+    expect run_command("a.types", input: "E = A\n") == refusal(
+      2,
+      "a.types:2:1: `#[repr(C)]` can only come directly before a struct's declaration",
+    )
+  })
+}
+
+test "samples take no attribute or visibility" with scenarios {
+  with_tool(() => {
+    expect run_command("types", input: "#[a] Event = Key('a')")
+      == refusal(2, "standard input:1:1: expected a sample, as in `Type = value`")
+    expect run_command("types", input: "pub Event = Key('a')")
+      == refusal(2, "standard input:1:1: there's no type named pub")
+  })
+}
