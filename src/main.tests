@@ -4,7 +4,8 @@ import server/scenarios { CommandResult, run_command, start_command, write_file 
 import ./helpers { baseline, boxed_paths, load_world }
 import ./model { World }
 import ./model_report
-import ./worlds { each_world, random_boxes }
+import ./schema { Prefix }
+import ./worlds { each_world, random_boxes, with_prefixes }
 
 const types = """
   struct Log \{ event: Event, level: Box<u8>, next: Option<Log> }
@@ -91,6 +92,32 @@ test "every number that's printed is the model's, for the declarations that are 
     expect outcome.exit_code == 0 and outcome.stderr == ""
     advised = Set.of(boxed_paths(workload, declarations.parse(outcome.stdout).declared_boxes()))
     expect comments(outcome.stdout) == model_report.comments(world, declared, before, advised)
+  })
+}
+
+test "attributes and visibilities change no advice, and come back where they were" (seed: u32)
+    with scenarios {
+  plain = each_world(seed)
+  world = with_prefixes(plain, seed)
+  declared = random_boxes(world, seed)
+
+  with_tool(() => {
+    without = run_on(plain, declared)
+    outcome = run_on(world, declared)
+    expect outcome.exit_code == without.exit_code and outcome.stderr == without.stderr
+    expect comments(outcome.stdout) == comments(without.stdout)
+    if outcome.exit_code != 0 { return }
+
+    revised = declarations.parse(outcome.stdout)
+    expect Schema { ..revised, prefixes: Map() }
+      == Schema { ..declarations.parse(without.stdout), prefixes: Map() }
+
+    for item in world.places() {
+      prefix = revised.prefixes.get(item.path) else Prefix {}
+      mark: List<Text> = if item.is_repr_c { ["#[repr(C)]"] } else { [] }
+      expect prefix.attributes == mark + item.attributes
+      expect prefix.visibility.printed == item.visibility
+    }
   })
 }
 
@@ -186,6 +213,17 @@ test "damaged input doesn't hang or crash a parser" (position: u16, new_byte: u8
       is_accepted(damaged(types, position, new_byte), values),
       is_accepted(types, damaged(values, position, new_byte)),
     )
+  })
+}
+
+const types_with_prefixes = `
+  #[a(r#"]é"#, '\'', "\"", ['b])] // c
+  #[repr(C)] pub(crate) struct Log(#[d] pub inline u8);
+  `
+
+test "damaged attributes don't hang or crash the parser" (position: u16, new_byte: u8?) {
+  _ = tasks.isolated(limits: tasks.Limits { cpu: :total(1s), memory: 1 << 28 }, () => {
+    is_accepted(damaged(types_with_prefixes, position, new_byte), "Log = Log(1)")
   })
 }
 

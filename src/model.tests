@@ -40,6 +40,8 @@ pub data Type {
   kind: Kind,
   is_inline: Bool = false,
   is_repr_c: Bool = false,
+  attributes: List<Text> = [],  // These and the visibility have no part in any rule.
+  visibility: Text = "",
   parts: List<Type> = [],
 }
 

@@ -127,6 +127,36 @@ pub fn random_boxes(world: World, seed: Int) -> Set<Text> {
   Set.of(world.free_paths().filter(_ => rng.chance(chance)))
 }
 
+// The same world with attributes and visibilities, wherever they're allowed.
+pub fn with_prefixes(world: World, seed: Int) -> World {
+  var rng = random.stream(seed, 4), types = world.types
+  for edit declared in types {
+    is_struct = declared.kind is not :choice
+    add_prefix(edit rng, edit declared, may_be_pub: true)
+    for edit part in declared.parts {
+      add_prefix(edit rng, edit part, may_be_pub: is_struct)
+      if is_struct { continue }
+      for edit field in part.parts { add_prefix(edit rng, edit field, may_be_pub: false) }
+    }
+  }
+
+  World { ..world, types }
+}
+
+fn add_prefix(edit rng: Rng, edit item: Type, may_be_pub: Bool) {
+  choices: List<Text> = [
+    "#[derive(Debug)]",
+    "#[repr(C, packed)]",
+    "#[on(\"{item.path}]\")]",
+    "# [ inline, // ]\n\tbox [']'] ]",
+  ]
+
+  item.attributes = List.filled_by(rng.below(3), _ => choices[rng.below(choices.size)])
+  if may_be_pub {
+    item.visibility = ["", "pub ", "pub(crate) ", "pub(super) "][rng.below(4)]
+  }
+}
+
 // Mostly 0, so that the other choices are rare, as in real data.
 fn skewed(edit rng: Rng, count: Int) -> Int {
   if rng.chance(0.6) { 0 } else { rng.below(count) }
@@ -260,8 +290,11 @@ pub fn types_text(world: World, boxed: Set<Text>) -> Text {
 
 fn declaration_text(declared: Type, boxed: Set<Text>) -> Text {
   mark = if declared.is_repr_c { "#[repr(C)] " } else { "" }
-  "{mark}{if declared.kind is :choice { "enum" } else { "struct" }} {type_text(declared, boxed)}"
+  keyword = if declared.kind is :choice { "enum" } else { "struct" }
+  "{mark}{prefix_text(declared)}{keyword} {type_text(declared, boxed)}"
 }
+
+fn prefix_text(item: Type) -> Text { item.attributes.join("") + item.visibility }
 
 fn type_text(of: Type, boxed: Set<Text>) -> Text {
   parts = of.parts.map(part => part_text(of.kind, part, boxed)).join(", ")
@@ -284,7 +317,8 @@ fn part_text(owner: Kind, part: Type, boxed: Set<Text>) -> Text {
   }
 
   if owner is :record { text = "{part.name}: {text}" }
-  if part.is_inline { "inline {text}" } else { text }
+  if part.is_inline { text = "inline {text}" }
+  prefix_text(part) + text
 }
 
 pub fn samples_text(world: World) -> Text {
