@@ -71,8 +71,30 @@ can't be laid out, as when an `inline` mark is impossible, 2 for bad input and 3
 - `Box<T>`, or `box` before a variant, is a box that you have today. It may be taken away.
 - `inline` before a field keeps it in the bytes of the type that declares it.
 - `inline` before a variant stops it from being boxed as a whole. Its fields still may be.
-- `#[repr(C)]` before a struct keeps its fields in order under either layout, and is printed back.
-  It's refused anywhere else, as are other attributes.
+- `#[repr(C)]`, once among a struct's attributes, keeps its fields in order under either layout, and
+  is printed back. It's refused anywhere else.
+- Any number of other attributes, `#[...]`, may stand before a type, a variant or a field. One ends
+  at its matching `]`. Brackets don't count in a `//` comment or in quoted text.
+- `pub`, `pub(crate)` or `pub(super)` may stand before a type or a struct's field.
+
+The order is attributes, visibility, and then `inline` or `box`. The revised declarations give each
+attribute back exactly as written, and each visibility as it's spelled above. Comments outside
+attributes are dropped.
+
+```
+#[derive(Debug)]
+pub struct Line {
+  #[doc(hidden)]
+  pub(crate) inline at: Span,
+}
+
+#[derive(Debug)]
+pub struct Span(#[doc(hidden)] pub u32, pub u32);
+```
+
+**`#[repr(C)]` is the only attribute that changes the advice or a number.** `#[repr(u8)]`,
+`#[repr(C, packed)]` and `#[cfg(...)]` are passed over like the rest, so your compiler may give
+their types other sizes.
 
 **Samples** are written `Type = value`, where the value is as Rust's derived `{:?}` prints it. Fields
 come in their declared order, and boxes aren't shown, so the same samples fit the revised types.
@@ -194,6 +216,8 @@ one value at a time:
 
 - Reading the types, counting what's in the samples, and printing. Every number in the report is
   compared with the model's.
+- That attributes and visibilities come back on their own items, and that none but `#[repr(C)]`
+  changes the advice or a number.
 - That each saving is exact, and that a box is needed if it's said to break a cycle or to keep a type
   within the address space.
 - That the rules for unsampled boxes hold by the exact totals.

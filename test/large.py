@@ -67,6 +67,18 @@ def nested_types(depth):
     assert totals("nested types", types, sample) == (8 * depth + 80, 8 * depth + 8)
 
 
+def large_attributes(size):
+    """Very many attributes, and ones that are very deep or that nearly end very often."""
+    hashes = "#" * 1000
+    near_misses = f'"{hashes[1:]}]' * (size // 100)
+    types = ("#[a]\n" * size
+             + "#" + "[" * size + "]" * size + "\n"
+             + f'#[r{hashes}"{near_misses}"{hashes}]\n'
+             + "#[" + "'a " * size + "]\n"
+             + "pub struct S(u8);\n")
+    assert report("large attributes", types, "S = S(1)").startswith(types)
+
+
 def tangle(type_count, variant_count, layout="c"):
     """Enums that hold each other at random, as in a very large syntax tree."""
     rng = random.Random(1)
@@ -97,6 +109,7 @@ wide_enum(2000)
 needless_boxes(2000)
 unsampled_boxes(2000)
 nested_types(2000)
+large_attributes(1_000_000)
 tangle(5, 200)
 tangle(500, 6)
 hidden_tag(2000)
