@@ -177,39 +177,42 @@ struct Table(Vec<Slot>);
 
 ## What's proved, checked and tested
 
-The proofs begin with the types and the counts that were read, and end with the advice, before it's
-printed. They're about runs that give advice. src/rules.stet and its parts state the rules that
-they use. All that follows covers both layouts, unless it names one.
+All of this covers both layouts, unless it names one. "Exact" means by the rules under "How sizes
+are counted", which your compiler and allocator may not follow. The proofs begin with the types and
+the counts that were read, and end with the advice, before it's printed. src/rules.stet and its
+parts state the rules that they use.
 
-**Proved,** both before and after:
+**Proved,** for both "before" and "after", whenever advice is given:
 
-- Each type's size and alignment are exactly those under "How sizes are counted", and fit the
-  address space.
-- The bytes and the hops are the exact sums over the counts of samples, of each place's values, and
-  of the lengths of Vecs and Strings.
-- No type that's given a size contains itself, at any depth.
+- Every type has a finite size: none contains itself, except behind a box or in a Vec.
+- Each type's size and alignment are exact, and it fits the address space.
+- The total bytes and hops are exact for the values that were counted in your samples.
 
-With the same boxes, wherever the types can be measured both ways, it's proved that:
+**Also proved,** for the same types with the same boxes:
 
 - No type is larger under `--layout rust` than under `--layout c`.
 - Under `--layout rust`, reordering fields changes no size, unless they're a `#[repr(C)]` struct's.
 
-That types which fit under C's layout, or in one order, then fit the other way is only tested.
+Those two assume that the types fit the address space both ways. That they fit the second way
+whenever they fit the first is only tested.
 
-It's also proved that measuring a choice of boxes calls it too large only if it is. That the search
-always finds a choice that can be measured is only tested, and it would crash if it didn't.
+It's proved that measuring one choice of boxes calls it too large only if it is. But **types that
+are refused as too large might fit with other boxes,** since only your own boxes and those on cycles
+are tried.
 
-**Checked on every run,** which crashes sooner than print wrong advice. It's proved that advice is
-only given if the first three hold.
+**Checked on every run.** If one of these fails, the command crashes and prints no advice. It's
+proved that advice is only given if the first three hold.
 
-- No box is on an inline field, its variant, or the items of its `Option` or array. This check goes
-  by the marks that were written, and works out their reach by itself.
-- "Before" has every declared box, and as many more as the report says.
-- The total hasn't risen.
+- Nothing that you marked `inline` is boxed. For a field, that includes its variant and the items of
+  its `Option` or array.
+- "Before" has every box that you declared, and as many more as the report says.
+- "After" takes no more bytes than "before". It may take more hops.
 - Each optional box that's recommended saves at least a byte while the others stay. A box with
   `no advice` is unsampled and makes no difference, and an unsampled box that went would cost memory
-  or not fit. These go by the search's running total, which has to match the proved one for the
-  final choice.
+  or not fit. These checks use the search's own sums, which aren't proved. Only its final total is
+  compared with the proved one.
+
+That the checks always pass is only tested.
 
 **Only tested,** against a model that shares no code with the program, and lays out random samples
 one value at a time:
