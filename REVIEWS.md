@@ -67,3 +67,51 @@ These follow the ticket, README.md or NOTES.md, but could hurt a user.
 7. **`/* */` isn't a comment in an attribute.** So `#[a(/* see http://x */)]` is refused as never
    closed. In `#[a(/* " */)] struct A(u8); #[a(/* " */)] struct B(u8);`, A becomes part of one long
    attribute on B, and is left out of the report with no warning.
+
+## 2027-01-08, second review, at 16b7d17
+
+No new bug. The code hasn't changed since the review above, so its bug is still there. The first gap
+below is the one that I'd mend.
+
+### What I tried
+- About 57,000 random sets of up to 20 types, each run several ways and the answers compared. They
+  had both layouts and pointer sizes. "Before" for infinite types matched the same types boxed by
+  hand (8,645 sets). Declared boxes never got worse advice than none (37,246). No box marked `unbox`
+  saved memory when it was put back (87,626). Doubling the samples only doubled the bytes.
+- Enums inside enums, with many variants of the same size, against boxing them by hand.
+- Structs of 1,000 optional fields, 1,000 nested messages, Vecs of 4,000 lengths, 65,537 variants,
+  and a cycle of 200,000 types. None took over 3 seconds.
+- 4.5 GB of samples from a file and from a pipe, 20,000 sample files, links, CRLF, byte order marks,
+  odd options, and the line and column of misplaced attributes, `pub` and marks.
+
+### For the owner to decide
+These follow README.md or NOTES.md, but could hurt a user.
+
+1. **Enums inside an enum can get no advice, where boxes would save 99%.** This is the case that
+   SPEC.md opens with. I haven't counted it as a bug only because NOTES.md says that the search
+   needn't find the least memory. README.md's worst miss is 68% over, and this one is 171 times.
+
+   ```python
+   print("enum Message { In(Request), Out(Reply) }")
+   for name in "Request", "Reply":
+       print(f"enum {name} {{ Ping(u32), {', '.join(f'V{n}([u8; 4096])' for n in range(11))} }}")
+   ```
+
+   With the samples `Message = In(Ping(1))` and `Message = Out(Ping(1))`, either layout recommends
+   nothing, and stays at 8,208 bytes. Boxing the arrays gives 48, and with 10 variants in place of
+   11 the program finds that itself. With eight inner enums, five such variants each are enough.
+   - It happens with ordinary fields too. I drew 300 enums of 2 to 8 inner enums, each with 6 to 31
+     variants of numbers, Strings and Vecs, and 95% of the samples in the first, small variant. The
+     advice took 50% to 92% more than boxing every larger variant on 34 of them, or on 73 under
+     `--layout rust`.
+   - Under `--layout c` it can miss just two boxes. Take `enum M { A(A), B(B) }`, where each struct
+     has 13 `Vec<u8>` fields and then an `Option<[u8; 4096]>`. One sample of each, with empty Vecs
+     and `None`, stays at 8,848 bytes. Boxing the two arrays gives 656.
+2. **A Vec's spare capacity can turn the advice the wrong way.** README.md says that it counts none,
+   but a Rust Vec that's built by `push` starts with room for four such items as these. For
+   `struct A(Vec<Box<[u64; 12]>>)` and a sample of one item, `--layout rust` says `unbox`, and that
+   168 bytes become 136. Built by `push`, with rustc and glibc, 184 bytes become 424.
+3. **`--pointer-size 4` isn't 32-bit x86.** It still aligns a `u64` to 8, so `struct S(u32, u64)` is
+   given 16 bytes, where `gcc -m32` gives it 12.
+4. **A field named `r#type` is refused,** with "expected `:`". So are tuples, `A = 1` in an enum and
+   a length of `1_000`. Each has to be rewritten by hand, as attributes once were.
