@@ -760,3 +760,42 @@ test "samples take no attribute or visibility" with scenarios {
       == refusal(2, "standard input:1:1: there's no type named pub")
   })
 }
+
+test "empty braces and parentheses come back, and their samples are bare names" with scenarios {
+  declared = `
+    struct A { }
+    struct B( );
+    struct C;
+    enum E { X {}, Y(), Z }
+    `
+  samples = `
+    A = A
+    B = B
+    E = X
+    E = Y
+    `
+  printed = `
+    struct A {}
+
+    struct B();
+
+    struct C;
+
+    enum E {
+      X {},
+      Y(),
+      Z,
+    }
+
+    // type       values  size before  size after
+    // A               1            0           0
+    // B               1            0           0
+    // C     not sampled            0           0
+    // E               2            1           1
+
+    // total           before  after  change
+    // bytes                2      2       0
+    // reference hops       0      0       0
+    `
+  expect_report("", declared, samples, printed)
+}
