@@ -40,8 +40,10 @@ pub data Type {
   kind: Kind,
   is_inline: Bool = false,
   is_repr_c: Bool = false,
-  attributes: List<Text> = [],  // These and the visibility have no part in any rule.
+  attributes: List<Text> = [],  // These and the next three have no part in any rule.
   visibility: Text = "",
+  is_bare: Bool = false,   // It has no fields, and is written without brackets.
+  length_width: Size = 0,  // An array's length is padded with zeros to this many digits.
   parts: List<Type> = [],
 }
 

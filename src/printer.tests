@@ -1,4 +1,20 @@
 import ./declarations
+import ./worlds { Style, random_boxes, random_world, types_text, with_prefixes, with_spellings }
+
+// A comma after the last item and a semicolon after a declaration count as spacing.
+fn without_spacing(text: Str) -> Text {
+  text.replace(";\n", "").words().list().join("").replace(",}", "}")
+}
+
+// This compares the texts, since the parser can't show what it loses itself.
+test "only the boxes and the spacing differ from what was written" (seed: u32) {
+  world = with_spellings(with_prefixes(random_world(seed, each(Style.all)), seed), seed)
+  schema = declarations.parse(types_text(world, random_boxes(world, seed)))
+  advised = random_boxes(world, Int(seed) + 1)
+  boxes = Boxes.filled_by(schema.slots, slot => advised.has(slot.path))
+  expect without_spacing(declarations_text(schema, boxes))
+    == without_spacing(types_text(world, advised))
+}
 
 test "every kind of declaration is printed as it was read" {
   text = """

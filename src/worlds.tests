@@ -157,6 +157,19 @@ fn add_prefix(edit rng: Rng, edit item: Type, may_be_pub: Bool) {
   }
 }
 
+// The same world with the other ways to write a type that has no fields, or an array's length.
+pub fn with_spellings(world: World, seed: Int) -> World {
+  var rng = random.stream(seed, 5), types = world.types
+  for edit declared in types { respell(edit rng, edit declared) }
+  World { ..world, types }
+}
+
+fn respell(edit rng: Rng, edit item: Type) {
+  item.is_bare = item.parts.is_empty() and rng.chance(0.3)
+  item.length_width = skewed(edit rng, 4)
+  for edit part in item.parts { respell(edit rng, edit part) }
+}
+
 // Mostly 0, so that the other choices are rare, as in real data.
 fn skewed(edit rng: Rng, count: Int) -> Int {
   if rng.chance(0.6) { 0 } else { rng.below(count) }
@@ -302,10 +315,11 @@ fn type_text(of: Type, boxed: Set<Text>) -> Text {
     :primitive(primitive) => primitive.name
     :string => "String"
     :named(number) => "T{number}"
+    :record | :tuple if of.is_bare => of.name
     :record | :choice => "{of.name} \{ {parts} }"
     :tuple => "{of.name}({parts})"
     :option => "Option<{parts}>"
-    :array(length) => "[{parts}; {length}]"
+    :array(length) => "[{parts}; {length.zero_pad(of.length_width)}]"
     :vector => "Vec<{parts}>"
   }
 }
