@@ -8,7 +8,7 @@
 2. A field that I marked inline stays inline, or I'm told that it's impossible, and I'm only told so when it is.
 3. A box that my types could do without is recommended only if my samples would take more memory without it, under the layout that I chose.
 4. The totals that I'm shown are the exact sizes of my samples, under the layout that I chose, with all padding and allocation overhead.
-5. The revised declarations never take more memory than mine did, and differ from them only in their boxes.
+5. The revised declarations never take more memory than mine did, and differ from them only in their boxes, spacing and comments.
 6. The boxes that I declared never get me worse advice than declaring none, and the advice never takes more memory than having no boxes.
 7. A box of mine that no sample uses stays where I wrote it, unless having it there would cost memory or not fit. One that stays without being needed or saving anything is never shown as recommended.
 8. "Before" is the exact cost of my samples with my own boxes and those that README.md says are added on cycles, and "after" never takes more bytes.
@@ -36,4 +36,4 @@
 - Infinite types are reported as too large if boxes on their cycles can't make them fit. Boxes elsewhere aren't tried. Nor is every choice tried on a cycle of empty structs through an `inline` array of length 0, so a huge array of one of those may be refused though it could fit. Under `--layout rust` the same goes for a type that fits neither with every box on its cycles nor with those of "before", but would with a few whose absence lets a tag hide.
 - An array of length 0 still contains its item type, so it can be part of a cycle. Under `--layout c`, a box of a value of size 0 still takes a block.
 - An enum needs at least one variant, `Box<Box<T>>` is refused, and one field's type may nest 256 deep.
-- The revised declarations don't keep the comments or the spacing of the input, except inside an attribute, whose later lines aren't indented anew.
+- The revised declarations don't keep the comments or the spacing of the input, except inside an attribute, whose later lines aren't indented anew. A comma after the last item and a semicolon after a declaration count as spacing.

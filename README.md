@@ -79,7 +79,7 @@ can't be laid out, as when an `inline` mark is impossible, 2 for bad input and 3
 
 The order is attributes, visibility, and then `inline` or `box`. The revised declarations give each
 attribute back exactly as written, and each visibility as it's spelled above. Comments outside
-attributes are dropped.
+attributes are dropped. Empty brackets are kept, as in `struct A {}` and `struct B();`.
 
 ```
 #[derive(Debug)]
@@ -97,7 +97,8 @@ pub struct Span(#[doc(hidden)] pub u32, pub u32);
 their types other sizes.
 
 **Samples** are written `Type = value`, where the value is as Rust's derived `{:?}` prints it. Fields
-come in their declared order, and boxes aren't shown, so the same samples fit the revised types.
+come in their declared order, and boxes aren't shown, so the same samples fit the revised types. A
+struct or a variant without fields is just its name, even if it's declared with empty brackets.
 
 ## How sizes are counted
 
@@ -219,6 +220,7 @@ one value at a time:
 
 - Reading the types, counting what's in the samples, and printing. Every number in the report is
   compared with the model's.
+- That the revised declarations differ from yours only in their boxes, spacing and comments.
 - That attributes and visibilities come back on their own items, and that none but `#[repr(C)]`
   changes the advice or a number.
 - That each saving is exact, and that a box is needed if it's said to break a cycle or to keep a type

@@ -133,6 +133,8 @@ fn Parser.variant(edit self, owner: NodeId, owner_path: Str) {
 fn Parser.fields(edit self, owner: NodeId, owner_path: Str, is_variant: Bool) {
   is_tuple = @input.eat_token("(")
   if not is_tuple and not @input.eat_token("\{") { return }
+  @schema.nodes[owner].has_brackets = true
+  if is_tuple { @schema.nodes[owner].shape = :tuple }
 
   var count = 0
   while next_item(edit @input, if is_tuple { ")" } else { "}" }, is_first: count == 0) {
@@ -145,7 +147,7 @@ fn Parser.fields(edit self, owner: NodeId, owner_path: Str, is_variant: Bool) {
 
     mark: Mark = if @eat_mark("inline") { :inline } else { :unmarked }
     name: Text = if is_tuple { "{count}" } else { expect_name(edit @input, "a field") }
-    if is_tuple { @schema.nodes[owner].shape = :tuple } else { @input.expect_token(":") }
+    if not is_tuple { @input.expect_token(":") }
     path = @new_path(owner_path, name, start)
     @keep_prefix(path, prefix)
     @slot(Place { owner, name, path, mark })
@@ -210,9 +212,10 @@ fn Parser.array(edit self, path: Str, mark: Mark) -> NodeId {
   @input.expect_token(";")
 
   start = next_offset(edit @input)
-  length = parse_length(@input.eat_word(name_bytes))
-    else fail @input.error_at(start, "expected a length from 0 to 2^56")
+  digits = @input.eat_word(name_bytes)
+  length = parse_length(digits) else fail @input.error_at(start, "expected a length from 0 to 2^56")
   @schema.nodes[owner].shape = :array(length)
+  @schema.nodes[owner].written_length = digits
   @input.expect_token("]")
   owner
 }

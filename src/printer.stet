@@ -18,9 +18,9 @@ fn Printer.declaration(self, node: Node) -> Text {
 
   heading = "{prefix}struct {node.name}"
   fields = @fields(node, if node.shape is :tuple { " " } else { next_line_in_block })
-  if fields.is_empty() { return "{heading};\n" }
+  if not node.has_brackets { return "{heading};\n" }
   if node.shape is :tuple { return "{heading}({fields.join(", ")});\n" }
-  block(heading, fields)
+  if fields.is_empty() { "{heading} \{}\n" } else { block(heading, fields) }
 }
 
 fn block(heading: Str, items: [Text]) -> Text {
@@ -33,8 +33,9 @@ fn Printer.variant(self, id: SlotId) -> Text {
   prefix = @prefix(@schema.slots[id].path, next_line_in_block)
   heading = "{prefix}{if @boxes[id] { "box " } else { @inline_mark(id) }}{payload.name}"
   fields = @fields(payload, " ").join(", ")
-  if fields.is_empty() { return heading }
-  if payload.shape is :tuple { "{heading}({fields})" } else { "{heading} \{ {fields} }" }
+  if not payload.has_brackets { return heading }
+  if payload.shape is :tuple { return "{heading}({fields})" }
+  if fields.is_empty() { "{heading} \{}" } else { "{heading} \{ {fields} }" }
 }
 
 fn Printer.fields(self, node: Node, after_attribute: Str) -> List<Text> {
@@ -62,7 +63,7 @@ fn Printer.slot_type(self, id: SlotId) -> Text {
     :string => "String"
     :record | :tuple | :choice => node.name
     :option => "Option<{@slot_type(node.slots[0])}>"
-    :array(length) => "[{@slot_type(node.slots[0])}; {length}]"
+    :array(_) => "[{@slot_type(node.slots[0])}; {node.written_length}]"
     :vector => "Vec<{@slot_type(node.slots[0])}>"
   }
 

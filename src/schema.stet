@@ -45,7 +45,14 @@ pub type Shape =
   | vector
 
 // `name` is the word that a sample of this type begins with. It's empty for the built-in types.
-pub data Node { name: Text, shape: Shape, slots: List<SlotId> = [], is_repr_c: Bool = false }
+pub data Node {
+  name: Text,
+  shape: Shape,
+  slots: List<SlotId> = [],
+  is_repr_c: Bool = false,
+  has_brackets: Bool = false,  // a struct or a variant was written with them, even if they're empty
+  written_length: Text = "",   // an array's, with any leading zeros
+}
 
 // What the declarations say about a slot.
 pub table Mark   | is_pinned: Bool {
