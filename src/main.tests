@@ -799,3 +799,32 @@ test "empty braces and parentheses come back, and their samples are bare names" 
     `
   expect_report("", declared, samples, printed)
 }
+
+test "a block comment in an attribute hides no type" with scenarios {
+  declared = `
+    #[a(/* " */)] struct A(u8);
+    #[a(/* " */)] struct B(u8);
+    #[a(/* ] /* see http://x */ ] */)] struct C(u8);
+    `
+  samples = `B = B(1)`
+  printed = `
+    #[a(/* " */)]
+    struct A(u8);
+
+    #[a(/* " */)]
+    struct B(u8);
+
+    #[a(/* ] /* see http://x */ ] */)]
+    struct C(u8);
+
+    // type       values  size before  size after
+    // A     not sampled            1           1
+    // B               1            1           1
+    // C     not sampled            1           1
+
+    // total           before  after  change
+    // bytes                1      1       0
+    // reference hops       0      0       0
+    `
+  expect_report("", declared, samples, printed)
+}
