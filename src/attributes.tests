@@ -14,6 +14,14 @@ const pieces: List<Text> = [
   "é",
   "/ /",
   "/* [] */",
+  "/**/",
+  "/*/ ] */",
+  "/***/",
+  "* /",
+  "*/",
+  "// /*\n",
+  `"/*"`,
+  `r"/*"`,
   "// ]\n",
   "// [ \" '\r\n",
   `""`,
@@ -65,7 +73,43 @@ test "comments are kept inside attributes, and dropped between them" {
   expect split("#[] // a\n# // b\n[c // d\n]#[e] f") == (["#[]", "# // b\n[c // d\n]", "#[e]"], "f")
 }
 
-test "brackets count in a block comment" { expect split("#[/* ] */]") == (["#[/* ]"], "*/]") }
+// What would mean something outside a block comment.
+table Noise | text: Str {
+  open      | "["
+  close     | "]"
+  quote     | `"`
+  raw_quote | `r#"`
+  tick      | "'"
+  escape    | `\`
+  slashes   | "//"
+  star      | "*"
+  newline   | "\n"
+  letter    | "é"
+}
+
+type Commented = noise(Noise) | comment(List<Commented>)
+
+fn block_comment(parts: [Commented]) -> Text {
+  texts = parts.map(part => match part {
+    :noise(noise) => "{noise.text}"
+    :comment(inner) => block_comment(inner)
+  })
+
+  "/* {texts.join(" ")} */"
+}
+
+test "nothing counts in a block comment, wherever it is in an attribute" (parts: List<Commented>) {
+  comment = block_comment(parts)
+  attribute = each("#[{comment}]", "#[a({comment}b{comment})]", "#{comment}[a]")
+  expect split("{attribute} {attribute} rest]") == ([attribute, attribute], "rest]")
+
+  unclosed = each("#[/*{comment}]", "#/*{comment}[a]")
+  expect split(unclosed) fails scan.ParseError {
+    offset: 0,
+    message: "this attribute is never closed",
+    ..,
+  }
+}
 
 test "only `#[repr(C)]` itself is left for the caller" {
   expect split("#[a] # [ repr(C) ] #[b]") == (["#[a]"], "# [ repr(C) ] #[b]")

@@ -105,6 +105,14 @@ test "an attribute has to be closed, and to come first before a type, a variant 
   expect problem(`enum E { box #[a] A }`) == "1:14: expected `,` or `}`"
 }
 
+test "a block comment may be anywhere in `#[repr(C)]`, but not outside an attribute" {
+  text = ["#", "[", "repr", "(", "C", ")", "]"].join("/* /* ] */ */")
+  expect parse("{text} struct S;") == parse("#[repr(C)] struct S;")
+  expect problem("#[a] /* b */ struct S;") == "1:6: expected `struct` or `enum`"
+  expect problem("#[repr(C)] /* b */ struct S;") == "1:12: expected `struct` or `enum`"
+  expect problem("struct S(/* b */ u8)") == "1:10: expected a type"
+}
+
 test "a variant and its fields have no visibility" {
   visibility = each("pub", "pub(crate)", "pub ( super )")
   expect problem("enum E \{ #[a] {visibility} A }") == "1:15: a variant can't be `pub`"
