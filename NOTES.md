@@ -25,8 +25,8 @@
 - Under `--layout rust`, a variant of one field gets any new box on that field, and a variant of none gets no new box. A `box` that was declared on either may stay.
 - Under `--layout rust`, the search tries boxes that gain only by letting a tag hide, even on a value no larger than a pointer.
 - `#[repr(C)]` may have spaces and comments between its tokens, and is printed without them. Anywhere but among a struct's attributes, or when it's doubled or in the samples, it's bad input, and the message names it.
-- Any attribute may have spaces after its `#`. `#![...]` is refused, and one that's never closed is reported at its `#`.
-- Quoted text in an attribute is as in Rust, with byte and C strings, so the `'` of a lifetime opens none. Only square brackets have to match, and `/* */` isn't a comment.
+- An attribute begins at its `#`, so spaces and either kind of comment may follow that. `#![...]` is refused, and one that's never closed is reported at its `#`.
+- Quoted text in an attribute is as in Rust, with byte and C strings, so the `'` of a lifetime opens none. Only square brackets have to match.
 - `pub` is still a name where nothing that it could mark follows, as in `pub: u8` or a variant `pub(u8)`. `pub(self)` and `pub(in path)` are refused.
 - Each box is judged while the others stay. The search needn't find the least memory, or every group of boxes that would be better gone.
 - Between choices that take the same memory, the search prefers fewer hops, and then fewer boxes, except that unsampled boxes stay.

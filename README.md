@@ -74,7 +74,8 @@ can't be laid out, as when an `inline` mark is impossible, 2 for bad input and 3
 - `#[repr(C)]`, once among a struct's attributes, keeps its fields in order under either layout, and
   is printed back. It's refused anywhere else.
 - Any number of other attributes, `#[...]`, may stand before a type, a variant or a field. One ends
-  at its matching `]`. Brackets don't count in a `//` comment or in quoted text.
+  at its matching `]`. Brackets don't count in a comment or in quoted text. Inside an attribute, and
+  only there, `/* */` is a comment too. It may nest, and quotes and `//` don't count in it.
 - `pub`, `pub(crate)` or `pub(super)` may stand before a type or a struct's field.
 
 The order is attributes, visibility, and then `inline` or `box`. The revised declarations give each

@@ -1,7 +1,8 @@
 // Finds where each `#[...]` ends. What's inside is kept as it was written, and never interpreted.
 import scan { Scanner }
-import ./tokens { name_bytes }
+import ./tokens { name_bytes, skip_attribute_spacing }
 
+const never_closed = "this attribute is never closed"
 const string_stops = ascii_set("\"\\")
 
 // Consumes the attributes that come next. It stops at a `#[repr(C)]`, which the caller has to
@@ -22,15 +23,17 @@ pub fn eat_plain(edit input: Scanner) -> List<Text> {
 fn skip_attribute(edit input: Scanner) {
   start = input.offset()
   input.expect_token("#")
+  if not skip_attribute_spacing(edit input) { fail input.error_at(start, never_closed) }
   input.expect_token("[")
 
   var depth = 1
   while depth > 0 {
-    word = input.eat_word(name_bytes)  // This skips comments too.
+    skip_attribute_spacing(edit input)
+    word = input.eat_word(name_bytes)
     if word is "r" | "br" | "cr" { skip_raw_string(edit input) }
     if not word.is_empty() { continue }
 
-    symbol = input.next() else fail input.error_at(start, "this attribute is never closed")
+    symbol = input.next() else fail input.error_at(start, never_closed)
     match symbol {
       '[' => depth += 1
       ']' => depth -= 1

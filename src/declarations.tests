@@ -109,7 +109,7 @@ test "a block comment may be anywhere in `#[repr(C)]`, but not outside an attrib
   text = ["#", "[", "repr", "(", "C", ")", "]"].join("/* /* ] */ */")
   expect parse("{text} struct S;") == parse("#[repr(C)] struct S;")
   expect problem("#[a] /* b */ struct S;") == "1:6: expected `struct` or `enum`"
-  expect problem("#[repr(C)] /* b */ struct S;") == "1:12: expected `struct` or `enum`"
+  expect problem("#[repr(C)] /* b */ struct S;") == "1:1: {misplaced}"
   expect problem("struct S(/* b */ u8)") == "1:10: expected a type"
 }
 

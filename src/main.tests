@@ -217,7 +217,7 @@ test "damaged input doesn't hang or crash a parser" (position: u16, new_byte: u8
 }
 
 const types_with_prefixes = `
-  #[a(r#"]é"#, '\'', "\"", ['b])] // c
+  #[a(r#"]é"#, '\'', "\"", ['b] /* /* " */ */)] // c
   #[repr(C)] pub(crate) struct Log(#[d] pub inline u8);
   `
 

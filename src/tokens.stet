@@ -34,12 +34,33 @@ pub fn next_item(edit input: Scanner, close: Str, is_first: Bool) -> Bool {
   true
 }
 
+// Skips the spaces and comments in an attribute, which is the only place that has `/* */`. Returns
+// false if the input ends in one of those.
+pub fn skip_attribute_spacing(edit input: Scanner) -> ignorable Bool {
+  while input.eat_token("/*") {
+    var depth = 1
+    while depth > 0 {
+      if input.eat("/*") {
+        depth += 1
+      } else if input.eat("*/") {
+        depth -= 1
+      } else if input.next() is none {
+        return false
+      }
+    }
+  }
+
+  true
+}
+
 pub const misplaced_repr_c = "`#[repr(C)]` can only come directly before a struct's declaration"
 
 // Consumes all of `#[repr(C)]`, or nothing.
 pub fn eat_repr_c(edit input: Scanner) -> Bool {
   var ahead = input
-  for token in ["#", "[", "repr", "(", "C", ")", "]"] {
+  if not ahead.eat_token("#") { return false }
+  for token in ["[", "repr", "(", "C", ")", "]"] {
+    skip_attribute_spacing(edit ahead)
     if not ahead.eat_token(token) { return false }
   }
 

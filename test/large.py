@@ -75,6 +75,7 @@ def large_attributes(size):
              + "#" + "[" * size + "]" * size + "\n"
              + f'#[r{hashes}"{near_misses}"{hashes}]\n'
              + "#[" + "'a " * size + "]\n"
+             + "#[" + "/* ] " * size + "*/" * size + "]\n"
              + "pub struct S(u8);\n")
     assert report("large attributes", types, "S = S(1)").startswith(types)
 
