@@ -828,3 +828,56 @@ test "a block comment in an attribute hides no type" with scenarios {
     `
   expect_report("", declared, samples, printed)
 }
+
+test "a `repr` or a `cfg` that changes no size is printed back" with scenarios {
+  declared = `
+    #[repr(u8)] enum Level { Low, High }
+    #[repr(transparent)] #[doc = "repr(packed)"] struct Id(u32);
+    #[cfg(test)] #[cfg_attr(test, derive(Eq))] #[repr(Rust)] struct Row(u8, u64, Level, Id);
+    `
+  samples = `Row = Row(1, 2, High, Id(3))`
+  printed = `
+    // layout: rust
+
+    #[repr(u8)]
+    enum Level {
+      Low,
+      High,
+    }
+
+    #[repr(transparent)]
+    #[doc = "repr(packed)"]
+    struct Id(u32);
+
+    #[cfg(test)]
+    #[cfg_attr(test, derive(Eq))]
+    #[repr(Rust)]
+    struct Row(u8, u64, Level, Id);
+
+    // type   values  size before  size after
+    // Level       1            1           1
+    // Id          1            4           4
+    // Row         1           16          16
+
+    // total           before  after  change
+    // bytes               16     16       0
+    // reference hops       0      0       0
+    `
+  expect_report("--layout rust", declared, samples, printed)
+}
+
+test "a `repr` or a `cfg` that could change a size is bad input" with scenarios {
+  command = "--layout {each("c", "rust")} a.types"
+  with_tool(() => {
+    write_file(
+      "a.types",
+      "#[derive(Debug)]\n#[repr(u8)]\nenum S \{ A, B(u64) }\nstruct T(Vec<S>);\n",
+    )
+    expect run_command(command, input: "T = T([A, A, A, A, A, A, A, A, A, A, B(1)])\n")
+      == refusal(2, "a.types:2:1: this `repr` could change a size in a way that isn't counted")
+
+    write_file("a.types", "enum S \{\n  A(u8),\n  #[cfg(feature = \"big\")]\n  B([u64; 32]),\n}\n")
+    expect run_command(command, input: "S = A(1)\n")
+      == refusal(2, "a.types:3:3: this `cfg` could change a size in a way that isn't counted")
+  })
+}
