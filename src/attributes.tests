@@ -1,3 +1,5 @@
+import ./declarations
+
 // The attributes at the start of a text, and what's left after them.
 fn split(text: Str) -> (List<Text>, Text) {
   var input = tokens.scanner(text)
@@ -129,4 +131,107 @@ test "an attribute that's never closed is reported at its start" {
 
 test "a `#` has to begin an attribute" {
   expect split(each("#![a]", "#a", "#")) fails scan.ParseError { line: 1, column: 2, .. }
+}
+
+// What stands in an attribute's brackets, with a space between tokens, and the name that Rust sees.
+table Meta       | tokens: Str                           | known_as: Str {
+  c              | "repr ( C )"                          | "repr"
+  rust           | "repr ( Rust )"                       | "repr"
+  transparent    | "repr ( transparent )"                | "repr"
+  unsigned_byte  | "repr ( u8 )"                         | "repr"
+  signed_byte    | "repr ( i8 )"                         | "repr"
+  wider          | "repr ( u16 )"                        | "repr"
+  packed         | "repr ( C , packed )"                 | "repr"
+  aligned        | "repr ( Rust , align ( 64 ) )"        | "repr"
+  trailing_comma | "repr ( C , )"                        | "repr"
+  lower_case     | "repr ( c )"                          | "repr"
+  bare_repr      | "repr"                                | "repr"
+  raw_repr       | "r#repr ( packed )"                   | "repr"
+  cfg            | "cfg ( any ( a , b ) )"               | "cfg"
+  raw_cfg        | "r#cfg ( a )"                         | "cfg"
+  quoted         | `doc = r#"",repr(u16),cfg(a)"#`       | ""
+  arguments      | "serde ( a , repr ( u16 ) , cfg )"    | ""
+  in_arguments   | "a ( cfg_attr ( b , repr ( u16 ) ) )" | ""
+  in_brackets    | "a = [ b , repr , \{ c , cfg } ]"     | ""
+  path_end       | "a :: repr ( u16 )"                   | ""
+  path_start     | "cfg :: a"                            | ""
+  longer_name    | "repré ( u16 )"                       | ""
+}
+
+type Drawn = plain(Meta) | conditional(List<Drawn>)
+
+fn Drawn.tokens(self) -> Text {
+  match self {
+    :plain(meta) => "{meta.tokens}"
+    :conditional(applied) => "cfg_attr ( repr {applied.map(one => ", {one.tokens()} ").join("")})"
+  }
+}
+
+fn Drawn.applies(self, is_wanted: fn(Meta) -> Bool) -> Bool {
+  match self {
+    :plain(meta) => is_wanted(meta)
+    :conditional(applied) => applied.any(one => one.applies(is_wanted))
+  }
+}
+
+table Gap | text: Str {
+  tight   | ""
+  spaces  | " \t\r\n"
+  line    | "// repr(u16), Copy\n"
+  block   | "/*, cfg(a), Copy /* ) */ */"
+  unusual | "\u{b}\u{c}\u{85}\u{200e}\u{2028}"  // Rust reads these as spaces too.
+}
+
+fn Drawn.text(self, gap: Gap) -> Text { "#[ {@tokens()} ]".replace(" ", gap.text) }
+
+table Site      | before: Str    | after: Str {
+  on_struct     | ""             | "pub struct S(u8);"
+  on_plain_enum | ""             | `enum E { A, inline B(), C {} }`
+  on_lone_enum  | ""             | `enum E { A }`
+  on_data_enum  | ""             | `enum E { A, B(u8) }`
+  on_boxed_enum | ""             | `enum E { A, box B }`
+  on_variant    | `enum E { A, ` | `B }`
+  on_payload    | `enum E { A(`  | `u8) }`
+  on_field      | `struct S { `  | `a: u8 }`
+}
+
+fn is_allowed(attribute: Drawn, site: Site) -> Bool {
+  match attribute {
+    :plain(:c) => site is :on_struct
+    :plain(:rust | :transparent) => true
+    :plain(:unsigned_byte | :signed_byte) => site is :on_plain_enum
+    :plain(:cfg | :raw_cfg) => site.before.is_empty()
+    else => not attribute.applies(meta => meta.known_as != "")
+  }
+}
+
+fn expect_verdict(attribute: Drawn, gap: Gap) {
+  for site in Site.all {
+    text = "{site.before}#[a]\n {attribute.text(gap)} #[b] {site.after}"
+    if is_allowed(attribute, site) {
+      expect declarations.parse(text).nodes.any(node => node.is_repr_c) == (attribute is :plain(:c))
+    } else {
+      name = if attribute is :plain(meta) { meta.known_as } else { "cfg_attr" }
+      expect declarations.parse(text) fails scan.ParseError { line: 2, column: 2, message, .. }
+        and message.contains(name)
+    }
+  }
+}
+
+test "each `repr` and `cfg` is counted, harmless or refused, however it's spaced" {
+  expect_verdict(:plain(each(Meta.all)), each(Gap.all))
+}
+
+test "a `cfg_attr` is refused just if it would apply a `repr` or a `cfg`" (
+  applied: List<Drawn>,
+  gap: Gap,
+) {
+  expect_verdict(:conditional(applied), gap)
+}
+
+test "each attribute is seen deep in a `cfg_attr`, after any that's harmless" {
+  last = Drawn.conditional([:plain(each(Meta.all))])
+  for harmless in Meta.all.filter(meta => meta.known_as == "") {
+    expect_verdict(:conditional([:conditional([:plain(harmless)]), :plain(harmless), last]), :tight)
+  }
 }

@@ -20,6 +20,10 @@ enum Fits { Big([bool; 4]), Small([u8; 3]) }
 enum Full { Big([bool; 4]), Small([u8; 4]) }
 enum Slot { Empty, Used(Box<u64>) }
 struct Twice(Option<Slot>, Option<[bool; 0]>);
+#[repr(u8)] enum Level { Low, High }
+#[repr(i8)] enum Sign { Minus(), Zero {}, Plus }
+#[repr(transparent)] struct Id(char);
+#[repr(Rust)] struct Entry(u8, u64, Option<Level>, Option<Sign>, Option<Id>);
 END
 
 echo 'Only = Just(1)' | "$PROGRAM" --layout rust types > report
