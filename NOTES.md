@@ -1,7 +1,7 @@
 # Notes
 
 ## Open questions
-- Should an attribute that changes the real layout be refused, or get a warning? The ticket says that attributes are passed over, so `#[repr(u8)]`, `#[repr(C, packed)]`, `#[repr(align(64))]` and `#[cfg(...)]` are printed back and change no number. The compiler's sizes for such a type can differ from the report's.
+None.
 
 ## Rules that must always hold
 1. Every type that I get back has a finite size.
@@ -16,6 +16,7 @@
 10. Under `--layout rust`, with the same boxes, reordering fields changes no size, unless they're a `#[repr(C)]` struct's.
 11. Each attribute and visibility comes back on the item that I wrote it on, and the output is still a valid file of types.
 12. Apart from `#[repr(C)]`, my attributes and visibilities change neither the advice nor any number.
+13. A `repr` or a `cfg` that could change a type's size is counted or refused, never passed over.
 
 ## Other rules
 - A run with no samples is refused.
@@ -26,6 +27,8 @@
 - Under `--layout rust`, the search tries boxes that gain only by letting a tag hide, even on a value no larger than a pointer.
 - `#[repr(C)]` may have spaces and comments between its tokens, and is printed without them. Anywhere but among a struct's attributes, or when it's doubled or in the samples, it's bad input, and the message names it.
 - An attribute begins at its `#`, so spaces and either kind of comment may follow that. `#![...]` is refused, and one that's never closed is reported at its `#`.
+- A variant with a declared `box` holds a pointer, so `#[repr(u8)]` or `#[repr(i8)]` is refused on its enum, even if it has no fields. Either is accepted on more variants than it could number, which the compiler refuses.
+- An attribute's name is read as Rust reads it, so `r#repr` is `repr`, and `a::repr` isn't. A `cfg_attr`'s condition is never looked at.
 - Quoted text in an attribute is as in Rust, with byte and C strings, so the `'` of a lifetime opens none. Only square brackets have to match.
 - `pub` is still a name where nothing that it could mark follows, as in `pub: u8` or a variant `pub(u8)`. `pub(self)` and `pub(in path)` are refused.
 - Each box is judged while the others stay. The search needn't find the least memory, or every group of boxes that would be better gone.

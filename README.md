@@ -93,9 +93,16 @@ pub struct Line {
 pub struct Span(#[doc(hidden)] pub u32, pub u32);
 ```
 
-**`#[repr(C)]` is the only attribute that changes the advice or a number.** `#[repr(u8)]`,
-`#[repr(C, packed)]` and `#[cfg(...)]` are passed over like the rest, so your compiler may give
-their types other sizes.
+**`#[repr(C)]` is the only attribute that changes the advice or a number.** Others that could change
+a size are refused as bad input, under either layout:
+
+- Every other `repr`, except `#[repr(Rust)]`, `#[repr(transparent)]`, and `#[repr(u8)]` or
+  `#[repr(i8)]` on an enum of two or more variants without fields.
+- `cfg` on a variant or a field.
+- A `cfg_attr` that would apply any `repr` or `cfg`, at any depth.
+
+**A macro's effect on a type isn't seen.** If an attribute such as `#[bitfield]` rewrites its type,
+the sizes are still those of the type as it's written.
 
 **Samples** are written `Type = value`, where the value is as Rust's derived `{:?}` prints it. Fields
 come in their declared order, and boxes aren't shown, so the same samples fit the revised types. A
@@ -224,6 +231,7 @@ one value at a time:
 - That the revised declarations differ from yours only in their boxes, spacing and comments.
 - That attributes and visibilities come back on their own items, and that none but `#[repr(C)]`
   changes the advice or a number.
+- That just the attributes listed above are refused, however they're spaced or nested.
 - That each saving is exact, and that a box is needed if it's said to break a cycle or to keep a type
   within the address space.
 - That the rules for unsampled boxes hold by the exact totals.

@@ -1,47 +1,113 @@
-// Finds where each `#[...]` ends. What's inside is kept as it was written, and never interpreted.
+// Finds where each `#[...]` ends, and whether it bears on a size. Its text is kept as written.
 import scan { Scanner }
-import ./tokens { name_bytes, skip_attribute_spacing }
+import ./tokens { is_attribute_space, name_bytes, skip_attribute_spacing }
+
+// What an attribute could do to a size. `subject` names it in a message.
+pub table Effect   | subject: Str {
+  harmless         | "attribute"
+  byte_repr        | "`repr`"  // `#[repr(u8)]` or `#[repr(i8)]`
+  other_repr       | "`repr`"
+  cfg              | "`cfg`"
+  conditional_repr | "`cfg_attr`'s `repr`"
+  conditional_cfg  | "`cfg_attr`'s `cfg`"
+}
+
+pub data Attribute { text: Text, offset: Size, effect: Effect }
 
 const never_closed = "this attribute is never closed"
 const string_stops = ascii_set("\"\\")
 
 // Consumes the attributes that come next. It stops at a `#[repr(C)]`, which the caller has to
 // consume or refuse.
-pub fn eat_plain(edit input: Scanner) -> List<Text> {
-  var texts = List<Text>()
+pub fn eat_plain(edit input: Scanner) -> List<Attribute> {
+  var found = List<Attribute>()
   while input.skip_to_token() == '#' {
     var ahead = copy input
     if tokens.eat_repr_c(edit ahead) { break }
-    start = input.offset()
-    skip_attribute(edit input)
-    texts.push(input.text_since(start))
+    offset = input.offset()
+    contents = eat_attribute(edit input)
+    found.push(Attribute { text: input.text_since(offset), offset, effect: effect_of(contents) })
   }
 
-  texts
+  found
 }
 
-fn skip_attribute(edit input: Scanner) {
+fn effect_of(contents: [Str]) -> Effect {
+  if contents is ["repr", "(", hint, ")"] {
+    if hint is "Rust" | "transparent" { return :harmless }
+    if hint is "u8" | "i8" { return :byte_repr }
+  }
+
+  for at in applied_names(contents) {
+    match contents[at] {
+      "repr" => return if at == 0 { :other_repr } else { :conditional_repr }
+      "cfg" => return if at == 0 { :cfg } else { :conditional_cfg }
+      else => {}
+    }
+  }
+
+  :harmless
+}
+
+// The positions of an attribute's own name, and of those that it applies as a `cfg_attr`, at any
+// depth. The start of a longer path isn't a name.
+fn applied_names(contents: [Str]) -> List<Int> {
+  var names = List<Int>()
+  var open = List<Bool>()  // for each bracket that's open, whether it's an applied `cfg_attr`'s
+  for at, token in contents {
+    begins_attribute = at == 0 or (contents[at - 1] == "," and open.last() == true)
+    if begins_attribute and contents.get(at + 1) != ":" { names.push(at) }
+    match token {
+      "(" | "[" | "\{" => open.push(names.last() == at - 1 and contents[at - 1] == "cfg_attr")
+      ")" | "]" | "}" => _ = open.pop()
+      else => {}
+    }
+  }
+
+  names
+}
+
+// Returns the tokens between the attribute's brackets.
+fn eat_attribute(edit input: Scanner) -> List<Str> {
+  from input
+
   start = input.offset()
   input.expect_token("#")
   if not skip_attribute_spacing(edit input) { fail input.error_at(start, never_closed) }
   input.expect_token("[")
 
-  var depth = 1
-  while depth > 0 {
-    skip_attribute_spacing(edit input)
-    word = input.eat_word(name_bytes)
-    if word is "r" | "br" | "cr" { skip_raw_string(edit input) }
-    if not word.is_empty() { continue }
+  var contents = List<Str>(), depth = 1
+  loop {
+    token = next_token(edit input) else fail input.error_at(start, never_closed)
+    if token == "[" { depth += 1 }
+    if token == "]" { depth -= 1 }
+    if depth == 0 { return contents }
+    contents.push(token)
+  }
+}
 
-    symbol = input.next() else fail input.error_at(start, never_closed)
-    match symbol {
-      '[' => depth += 1
-      ']' => depth -= 1
+// Reads a word, quoted text or one symbol. Rust takes `r#repr` for `repr`, so an `r#` is dropped.
+fn next_token(edit input: Scanner) -> Str? {
+  from input
+
+  skip_attribute_spacing(edit input)
+  start = input.offset()
+  match input.eat_chars_while(is_in_word) {
+    "r" | "br" | "cr" => skip_raw_string(edit input)
+    "" => match try input.next() {
       '"' => skip_string(edit input)
       '\'' => skip_character_or_lifetime(edit input)
       else => {}
     }
+    else => {}
   }
+
+  token = input.text_since(start)
+  if token == "r#" { input.eat_chars_while(is_in_word) } else { token }
+}
+
+fn is_in_word(c: Char) -> Bool {
+  if Int(c) < 128 { name_bytes.has(u8(Int(c))) } else { not is_attribute_space(c) }
 }
 
 // Begins after the `r`, which may turn out to be a name or the start of one, as in `r#type`.

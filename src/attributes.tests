@@ -3,7 +3,7 @@ import ./declarations
 // The attributes at the start of a text, and what's left after them.
 fn split(text: Str) -> (List<Text>, Text) {
   var input = tokens.scanner(text)
-  texts = eat_plain(edit input)
+  texts = eat_plain(edit input).map(attribute => attribute.text)
   (texts, input.rest)
 }
 

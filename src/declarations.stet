@@ -1,6 +1,6 @@
 // Reads type declarations, which are written much as in Rust.
 import scan { Scanner }
-import ./attributes
+import ./attributes { Attribute, Effect }
 import ./schema { Mark, Node, NodeId, Prefix, Scalar, Schema, Shape, Slot, SlotId, Visibility }
 import ./tokens { expect_name, is_at_name, name_bytes, next_item, next_offset }
 
@@ -43,21 +43,26 @@ fn is_built_in(name: Str) -> Bool {
 }
 
 fn Parser.declaration(edit self) {
-  var prefix = Prefix { attributes: attributes.eat_plain(edit @input) }
+  var written = attributes.eat_plain(edit @input)
   repr_c_start = next_offset(edit @input)
   is_repr_c = tokens.eat_repr_c(edit @input)
   if is_repr_c {
-    prefix.attributes.push("#[repr(C)]")
-    prefix.attributes.append(attributes.eat_plain(edit @input))
+    written.push(Attribute { text: "#[repr(C)]", offset: repr_c_start, effect: :harmless })
+    written.append(attributes.eat_plain(edit @input))
   }
 
-  prefix.visibility = @visibility()
+  prefix = Prefix {
+    attributes: written.map(attribute => attribute.text),
+    visibility: @visibility(),
+  }
+
   is_struct = @input.eat_keyword("struct", name_bytes)
   if is_repr_c and not is_struct { fail @input.error_at(repr_c_start, tokens.misplaced_repr_c) }
   if not is_struct and not @input.eat_keyword("enum", name_bytes) {
     fail @input.error("expected `struct` or `enum`")
   }
 
+  @refuse_effects(written, allowed: [:cfg, :byte_repr])
   start = next_offset(edit @input)
   name = expect_name(edit @input, "a name for the type")
   if is_built_in(name) or @schema.types.has(name) {
@@ -69,7 +74,31 @@ fn Parser.declaration(edit self) {
   @schema.nodes[node].is_repr_c = is_repr_c
   @keep_prefix(name, prefix)
   if is_struct { @fields(node, name, is_variant: false) } else { @variants(node, name) }
+  if not @is_only_a_tag(@schema.nodes[node]) { @refuse_effects(written, allowed: [:cfg]) }
   _ = @input.eat_token(";")
+}
+
+// Whether either layout gives a type a tag and nothing else, just as `#[repr(u8)]` would.
+fn Parser.is_only_a_tag(self, node: Node) -> Bool {
+  node.shape is :choice and node.slots.size >= 2 and node.slots.all(id => {
+    variant = @schema.slots[id]
+    variant.mark is not :boxed and @schema.nodes[variant.target].slots.is_empty()
+  })
+}
+
+fn Parser.refuse_effects(self, written: [Attribute], allowed: [Effect]) {
+  for attribute in written {
+    if attribute.effect is :harmless or allowed.has(attribute.effect) { continue }
+    message = "this {attribute.effect.subject} could change a size in a way that isn't counted"
+    fail @input.error_at(attribute.offset, message)
+  }
+}
+
+// Reads the attributes of a variant or a field.
+fn Parser.member_prefix(edit self) -> Prefix {
+  written = attributes.eat_plain(edit @input)
+  @refuse_effects(written, allowed: [])
+  Prefix { attributes: written.map(attribute => attribute.text) }
 }
 
 // As with a mark, `pub` is left to be a name unless something that it could apply to follows.
@@ -102,7 +131,7 @@ fn Parser.variants(edit self, owner: NodeId, owner_path: Str) {
 }
 
 fn Parser.variant(edit self, owner: NodeId, owner_path: Str) {
-  prefix = Prefix { attributes: attributes.eat_plain(edit @input) }
+  prefix = @member_prefix()
   start = next_offset(edit @input)
   var mark: Mark = :unmarked
   if @eat_mark("inline") { mark = :inline } else if @eat_mark("box") { mark = :boxed }
@@ -138,7 +167,7 @@ fn Parser.fields(edit self, owner: NodeId, owner_path: Str, is_variant: Bool) {
 
   var count = 0
   while next_item(edit @input, if is_tuple { ")" } else { "}" }, is_first: count == 0) {
-    var prefix = Prefix { attributes: attributes.eat_plain(edit @input) }
+    var prefix = @member_prefix()
     start = next_offset(edit @input)
     prefix.visibility = @visibility()
     if is_variant and prefix.visibility is not :private {

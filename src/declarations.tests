@@ -88,7 +88,7 @@ test "`#[repr(C)]` is still refused among the attributes of anything but a struc
 }
 
 test "no other attribute means `#[repr(C)]`" {
-  attribute = each("#[derive(Debug)]", "#[repr(u8)]", "#[repr(c)]", "#[repr(C, packed)]")
+  attribute = each("#[derive(Debug)]", "#[repr(Rust)]", "#[repr(transparent)]", "#[a(repr(C))]")
   expect not parse("{attribute} struct S;").nodes.any(node => node.is_repr_c)
   expect parse("{attribute} #[repr(C)] {attribute} struct S;").nodes.all(node => node.is_repr_c)
 }

@@ -37,7 +37,11 @@ pub fn next_item(edit input: Scanner, close: Str, is_first: Bool) -> Bool {
 // Skips the spaces and comments in an attribute, which is the only place that has `/* */`. Returns
 // false if the input ends in one of those.
 pub fn skip_attribute_spacing(edit input: Scanner) -> ignorable Bool {
-  while input.eat_token("/*") {
+  loop {
+    _ = input.skip_to_token()
+    if not input.eat_chars_while(is_attribute_space).is_empty() { continue }
+    if not input.eat("/*") { return true }
+
     var depth = 1
     while depth > 0 {
       if input.eat("/*") {
@@ -49,9 +53,10 @@ pub fn skip_attribute_spacing(edit input: Scanner) -> ignorable Bool {
       }
     }
   }
-
-  true
 }
+
+// Rust also takes the two marks of a text's direction for spaces.
+pub fn is_attribute_space(c: Char) -> Bool { c.is_space() or c is '\u{200e}' | '\u{200f}' }
 
 pub const misplaced_repr_c = "`#[repr(C)]` can only come directly before a struct's declaration"
 

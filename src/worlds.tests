@@ -146,7 +146,7 @@ pub fn with_prefixes(world: World, seed: Int) -> World {
 fn add_prefix(edit rng: Rng, edit item: Type, may_be_pub: Bool) {
   choices: List<Text> = [
     "#[derive(Debug)]",
-    "#[repr(C, packed)]",
+    "#[cfg_attr(repr, a(repr(C, packed)))]",
     "#[on(\"{item.path}]\")]",
     "# [ inline, // ]\n\tbox [']'] ]",
   ]

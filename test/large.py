@@ -76,6 +76,7 @@ def large_attributes(size):
              + f'#[r{hashes}"{near_misses}"{hashes}]\n'
              + "#[" + "'a " * size + "]\n"
              + "#[" + "/* ] " * size + "*/" * size + "]\n"
+             + "#[" + "cfg_attr(a, " * size + ")" * size + "]\n"
              + "pub struct S(u8);\n")
     assert report("large attributes", types, "S = S(1)").startswith(types)
 
