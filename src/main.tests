@@ -881,3 +881,49 @@ test "a `repr` or a `cfg` that could change a size is bad input" with scenarios 
       == refusal(2, "a.types:3:3: this `cfg` could change a size in a way that isn't counted")
   })
 }
+
+test "each type that derives Copy and gets a box is pointed out" with scenarios {
+  declared = `
+    #[derive(Clone, Copy)] struct Pair(E, Id);
+    #[derive(Clone, Copy)] enum E { A, B([u8; 100]) }
+    #[derive(Clone, Copy)] struct Id(u64);
+    #[derive(Clone)] #[doc = "Copy"] struct Log(Pair);
+    `
+  samples = `Log = Log(Pair(A, Id(1)))`
+  printed = `
+    // layout: rust
+
+    #[derive(Clone, Copy)]
+    struct Pair(E, Id);
+
+    #[derive(Clone, Copy)]
+    enum E {
+      A,
+      B(Box<[u8; 100]>),
+    }
+
+    #[derive(Clone, Copy)]
+    struct Id(u64);
+
+    #[derive(Clone)]
+    #[doc = "Copy"]
+    struct Log(Pair);
+
+    // place  advice  reason
+    // E.B.0  box     saves 96 bytes
+
+    // Pair derives Copy, which a box rules out.
+    // E derives Copy, which a box rules out.
+
+    // type  values  size before  size after
+    // Pair       1          112          16
+    // E          1          101           8
+    // Id         1            8           8
+    // Log        1          112          16
+
+    // total           before  after  change
+    // bytes              112     16     -96
+    // reference hops       0      0       0
+    `
+  expect_report("--layout rust", declared, samples, printed)
+}
