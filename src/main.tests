@@ -115,7 +115,8 @@ test "attributes and visibilities change no advice, and come back where they wer
     for item in world.places() {
       prefix = revised.prefixes.get(item.path) else Prefix {}
       mark: List<Text> = if item.is_repr_c { ["#[repr(C)]"] } else { [] }
-      expect prefix.attributes == mark + item.attributes
+      derive: List<Text> = if item.derives_copy { ["#[derive(Copy)]"] } else { [] }
+      expect prefix.attributes == mark + derive + item.attributes
       expect prefix.visibility.printed == item.visibility
     }
   })

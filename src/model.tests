@@ -40,6 +40,7 @@ pub data Type {
   kind: Kind,
   is_inline: Bool = false,
   is_repr_c: Bool = false,
+  derives_copy: Bool = false,
   attributes: List<Text> = [],  // These and the next three have no part in any rule.
   visibility: Text = "",
   is_bare: Bool = false,   // It has no fields, and is written without brackets.
@@ -102,6 +103,20 @@ fn World.holds(self, of: Type, path: Str, names_left: Int, boxed: Set<Text>) -> 
     else => of.parts.any(part => {
       part.path == path or (not boxed.has(part.path) and @holds(part, path, names_left, boxed))
     })
+  }
+}
+
+// Whether a type has a box in its own declaration, or in that of a type in its bytes.
+pub fn World.has_box(self, declared: Type, boxed: Set<Text>) -> Bool {
+  with_parts(declared).any(place => boxed.has(place.path))
+    or names_in_bytes(declared).any(number => @has_box(@types[number], boxed))
+}
+
+fn names_in_bytes(of: Type) -> List<Int> {
+  match of.kind {
+    :vector => []
+    :named(number) => [number]
+    else => of.parts.flat_map(part => names_in_bytes(part))
   }
 }
 

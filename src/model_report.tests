@@ -11,6 +11,7 @@ pub fn comments(
   heading: List<Text> = if world.is_rust { ["layout: rust"] } else { [] }
   heading
     + moves(world, declared, advised)
+    + copy_warnings(world, advised)
     + sizes(world, baseline, advised)
     + totals(world, baseline, advised)
     + footnote(baseline.size - declared.size)
@@ -45,6 +46,11 @@ fn reason(world: World, advised: Set<Text>, path: Str) -> Text {
   saving = world.usage(without).bytes - world.usage(advised).bytes
   expect saving > 0
   "saves {number(saving)} {if saving == 1 { "byte" } else { "bytes" }}"
+}
+
+fn copy_warnings(world: World, advised: Set<Text>) -> List<Text> {
+  spoiled = world.types.filter(declared => declared.derives_copy and world.has_box(declared, advised))
+  spoiled.map(declared => "{declared.name} derives Copy, which a box rules out.")
 }
 
 fn sizes(world: World, baseline: Set<Text>, advised: Set<Text>) -> List<Text> {

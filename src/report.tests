@@ -296,3 +296,31 @@ test "the comparison adds no box off a cycle, in a Vec or on an inline field" {
     `
   expect_report(types, values, expected)
 }
+
+fn warns_of_copy(attribute: Str) -> Bool {
+  workload = load("#[a] {attribute} #[derive(Eq)] struct S(Option<u64>)", "S = S(None)")
+  report_text(workload, advice.advise(workload)).contains("// S derives Copy")
+}
+
+test "a type derives Copy just if that ends an item of a `derive` that could apply to it" {
+  (item, is_copy) = each(
+    ("Copy", true),
+    ("r#Copy", true),
+    (":: core :: marker :: Copy", true),
+    ("NotCopy", false),
+    ("Copyé", false),
+    ("Copy :: Other", false),
+    (`"Copy"`, false),
+    ("a ( Copy )", false),
+  )
+  items = each(item, "Clone , {item} ,", "{item} , Clone")
+  (meta, applies) = each(
+    ("derive ( {items} )", true),
+    ("cfg_attr ( a , derive ( Eq ) , cfg_attr ( b , derive ( {items} ) ) )", true),
+    ("cfg_attr ( derive ( {items} ) , derive ( Eq ) , {items} )", false),
+    ("a ( b , derive ( {items} ) )", false),
+    ("derive_more ( {items} )", false),
+  )
+  gap = each("", "/* Copy, */ // Copy,\n")
+  expect warns_of_copy("#[ {meta} ]".replace(" ", gap)) == (is_copy and applies)
+}

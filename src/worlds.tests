@@ -34,6 +34,8 @@ pub fn random_world(seed: Int, style: Style) -> World {
     declared.is_repr_c = declared.kind is not :choice and marks.chance(0.3)
   }
 
+  for edit declared in types { declared.derives_copy = marks.chance(0.5) }
+
   var samples = List<Sample>()
   for _ in 0..rng.below(40) {
     type_number = skewed(edit rng, types.size)
@@ -303,8 +305,9 @@ pub fn types_text(world: World, boxed: Set<Text>) -> Text {
 
 fn declaration_text(declared: Type, boxed: Set<Text>) -> Text {
   mark = if declared.is_repr_c { "#[repr(C)] " } else { "" }
+  derive = if declared.derives_copy { "#[derive(Copy)] " } else { "" }
   keyword = if declared.kind is :choice { "enum" } else { "struct" }
-  "{mark}{prefix_text(declared)}{keyword} {type_text(declared, boxed)}"
+  "{mark}{derive}{prefix_text(declared)}{keyword} {type_text(declared, boxed)}"
 }
 
 fn prefix_text(item: Type) -> Text { item.attributes.join("") + item.visibility }
