@@ -30,6 +30,7 @@ None.
 - A variant with a declared `box` holds a pointer, so `#[repr(u8)]` or `#[repr(i8)]` is refused on its enum, even if it has no fields. Either is accepted on more variants than it could number, which the compiler refuses.
 - An attribute's name is read as Rust reads it, so `r#repr` is `repr`, and `a::repr` isn't. A `cfg_attr`'s condition is never looked at.
 - Quoted text in an attribute is as in Rust, with byte and C strings, so the `'` of a lifetime opens none. Only square brackets have to match.
+- For the line about `Copy`, any box in a type's own declaration counts, even one in a Vec or one that I declared. A type that's only held in a Vec isn't held inline.
 - `pub` is still a name where nothing that it could mark follows, as in `pub: u8` or a variant `pub(u8)`. `pub(self)` and `pub(in path)` are refused.
 - Each box is judged while the others stay. The search needn't find the least memory, or every group of boxes that would be better gone.
 - Between choices that take the same memory, the search prefers fewer hops, and then fewer boxes, except that unsampled boxes stay.

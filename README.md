@@ -59,6 +59,13 @@ or a declared box, so finite types gain none. The report's last line counts the 
 needn't all be needed and don't count as declared. If they would overflow the address space,
 "before" adds only boxes that the types can't do without, on rarely used places.
 
+A box can't be `Copy`. The advice stays the same for a type that derives `Copy`, but the report
+gives its price. If the type has a box in the revised declarations, itself or in a type that it holds
+inline at any depth, the table of advice is followed by
+`// E derives Copy, which a box rules out.` That goes by an item `Copy`, or a path that ends in it,
+in a `derive` on the type, also inside a `cfg_attr`. **Other ways of being `Copy` aren't seen,** such
+as an `impl` or a macro.
+
 Name any number of sample files, or none to read standard input. The exit code is 1 if the types
 can't be laid out, as when an `inline` mark is impossible, 2 for bad input and 3 for lost output.
 
@@ -232,6 +239,7 @@ one value at a time:
 - That attributes and visibilities come back on their own items, and that none but `#[repr(C)]`
   changes the advice or a number.
 - That just the attributes listed above are refused, however they're spaced or nested.
+- That just the right types get the line about `Copy`.
 - That each saving is exact, and that a box is needed if it's said to break a cycle or to keep a type
   within the address space.
 - That the rules for unsampled boxes hold by the exact totals.

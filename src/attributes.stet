@@ -1,10 +1,11 @@
-// Finds where each `#[...]` ends, and whether it bears on a size. Its text is kept as written.
+// Finds where each `#[...]` ends, and what it means for the report. Its text is kept as written.
 import scan { Scanner }
 import ./tokens { is_attribute_space, name_bytes, skip_attribute_spacing }
 
-// What an attribute could do to a size. `subject` names it in a message.
-pub table Effect   | subject: Str {
-  harmless         | "attribute"
+// `resizer` names the part of an attribute that could change a size, for a message.
+pub table Effect   | resizer: Str? {
+  harmless         | none
+  derives_copy     | none
   byte_repr        | "`repr`"  // `#[repr(u8)]` or `#[repr(i8)]`
   other_repr       | "`repr`"
   cfg              | "`cfg`"
@@ -38,33 +39,31 @@ fn effect_of(contents: [Str]) -> Effect {
     if hint is "u8" | "i8" { return :byte_repr }
   }
 
-  for at in applied_names(contents) {
-    match contents[at] {
-      "repr" => return if at == 0 { :other_repr } else { :conditional_repr }
-      "cfg" => return if at == 0 { :cfg } else { :conditional_cfg }
-      else => {}
-    }
-  }
-
-  :harmless
-}
-
-// The positions of an attribute's own name, and of those that it applies as a `cfg_attr`, at any
-// depth. The start of a longer path isn't a name.
-fn applied_names(contents: [Str]) -> List<Int> {
-  var names = List<Int>()
-  var open = List<Bool>()  // for each bracket that's open, whether it's an applied `cfg_attr`'s
+  var effect = Effect.harmless
+  var applied: Str = ""   // the token before this one, if that names an attribute that's applied
+  var open = List<Str>()  // the same for each bracket that's open
   for at, token in contents {
-    begins_attribute = at == 0 or (contents[at - 1] == "," and open.last() == true)
-    if begins_attribute and contents.get(at + 1) != ":" { names.push(at) }
+    next = contents.get(at + 1)
     match token {
-      "(" | "[" | "\{" => open.push(names.last() == at - 1 and contents[at - 1] == "cfg_attr")
+      "(" | "[" | "\{" => open.push(applied)
       ")" | "]" | "}" => _ = open.pop()
+      "Copy" if open.last() == "derive" and next is some("," | ")") => effect = :derives_copy
       else => {}
+    }
+
+    // A `cfg_attr` applies all that follows its condition. The start of a longer path isn't a name.
+    begins_attribute = at == 0 or (contents[at - 1] == "," and open.last() == "cfg_attr")
+    applied = if begins_attribute and next != ":" { token } else { "" }
+    if applied == "repr" {
+      return if at == 0 { :other_repr } else { :conditional_repr }
+    }
+
+    if applied == "cfg" {
+      return if at == 0 { :cfg } else { :conditional_cfg }
     }
   }
 
-  names
+  effect
 }
 
 // Returns the tokens between the attribute's brackets.

@@ -72,6 +72,7 @@ fn Parser.declaration(edit self) {
   node = @named_node(name, start)
   @schema.types[name] = node
   @schema.nodes[node].is_repr_c = is_repr_c
+  @schema.nodes[node].derives_copy = written.any(attribute => attribute.effect is :derives_copy)
   @keep_prefix(name, prefix)
   if is_struct { @fields(node, name, is_variant: false) } else { @variants(node, name) }
   if not @is_only_a_tag(@schema.nodes[node]) { @refuse_effects(written, allowed: [:cfg]) }
@@ -88,8 +89,9 @@ fn Parser.is_only_a_tag(self, node: Node) -> Bool {
 
 fn Parser.refuse_effects(self, written: [Attribute], allowed: [Effect]) {
   for attribute in written {
-    if attribute.effect is :harmless or allowed.has(attribute.effect) { continue }
-    message = "this {attribute.effect.subject} could change a size in a way that isn't counted"
+    resizer = attribute.effect.resizer else continue
+    if allowed.has(attribute.effect) { continue }
+    message = "this {resizer} could change a size in a way that isn't counted"
     fail @input.error_at(attribute.offset, message)
   }
 }

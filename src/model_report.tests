@@ -49,7 +49,8 @@ fn reason(world: World, advised: Set<Text>, path: Str) -> Text {
 }
 
 fn copy_warnings(world: World, advised: Set<Text>) -> List<Text> {
-  spoiled = world.types.filter(declared => declared.derives_copy and world.has_box(declared, advised))
+  spoiled =
+    world.types.filter(declared => declared.derives_copy and world.has_box(declared, advised))
   spoiled.map(declared => "{declared.name} derives Copy, which a box rules out.")
 }
 

@@ -3,13 +3,14 @@ import unicode { Align }
 import ./advice { Advice, Reason }
 import ./costs { Workload }
 import ./printer
-import ./schema { Mark, NodeId, Schema, SlotId }
+import ./schema { Boxes, Mark, NodeId, Schema, SlotId }
 
 pub fn report_text(workload: Workload, advice: Advice) -> Text {
   sections = [
     heading(workload),
     printer.declarations_text(workload.schema, advice.boxes),
     moves(workload.schema, advice),
+    copy_warnings(workload.schema, advice.boxes),
     sizes(workload, advice),
     totals(advice),
   ]
@@ -47,6 +48,32 @@ fn explain(reason: Reason) -> Text {
     :saves(bytes) => "saves {number(bytes)} bytes"
     :not_sampled => "not sampled"
   }
+}
+
+fn copy_warnings(schema: Schema, boxes: Boxes) -> Text {
+  var has_own_box = List.filled(schema.nodes.size, false)
+  for _, id in schema.types {
+    has_own_box[Int(id)] = is_written_with_box(schema, boxes, id)
+  }
+
+  has_box = schema.containment(boxes).ancestors(has_own_box)
+
+  var text = ""
+  for name, id in schema.types {
+    if schema.nodes[id].derives_copy and has_box[Int(id)] {
+      text.add("// {name} derives Copy, which a box rules out.\n")
+    }
+  }
+
+  text
+}
+
+// This looks into a Vec, but not into another declaration.
+fn is_written_with_box(schema: Schema, boxes: Boxes, node: NodeId) -> Bool {
+  schema.nodes[node].slots.any(id => {
+    part = schema.slots[id].target
+    boxes[id] or (not schema.is_declared(part) and is_written_with_box(schema, boxes, part))
+  })
 }
 
 fn sizes(workload: Workload, advice: Advice) -> Text {

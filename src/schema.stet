@@ -50,6 +50,7 @@ pub data Node {
   shape: Shape,
   slots: List<SlotId> = [],
   is_repr_c: Bool = false,
+  derives_copy: Bool = false,
   has_brackets: Bool = false,  // a struct or a variant was written with them, even if they're empty
   written_length: Text = "",   // an array's, with any leading zeros
 }
