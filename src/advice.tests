@@ -2,7 +2,8 @@ import ./costs { SizeError }
 import ./helpers { baseline, boxed_paths, load, load_world, starting_boxes }
 import ./layout { Machine }
 import ./model { World }
-import ./worlds { Style, alike_world, each_world, random_boxes, random_world }
+import ./model_by_hand
+import ./worlds { Style, alike_world, each_world, nested_world, random_boxes, random_world }
 
 test "each kind of reason is given" {
   expect advise(load("struct S(Option<S>)", "S = S(None)")).reasons.values() == [:breaks_cycle]
@@ -166,6 +167,28 @@ test "an enum of arrays gets the least memory, however many boxes have to move t
   expect advised_bytes(world, each(arrays_over(world, 0), random_boxes(world, seed))) == least
 }
 
+test "the advice never takes more memory than boxing by hand, whichever size is picked" (
+  seed: u32,
+) {
+  world = each_world(seed)
+  if not world.is_possible() { return }
+  declared = random_boxes(world, seed)
+  before = baseline(world, declared) else return
+  expect advised_bytes(world, declared) <= model_by_hand.least_bytes(world, before)
+}
+
+test "each family of nested enums does as well as by hand, whatever else is in the file" (
+  seed: u32,
+) {
+  world = World { ..nested_world(seed, family_count: 2), is_rust: each(false, true) }
+  declared = random_boxes(world, seed)
+  advised = advised_boxes(world, declared)
+  for _, samples in world.samples.group_by(sample => sample.type_number) {
+    family = World { ..world, samples }
+    expect family.usage(advised).bytes <= model_by_hand.least_bytes(family, declared)
+  }
+}
+
 // With no boxes declared, the advice is no worse than having none. So this also rules out any that
 // takes more memory than that.
 fn expect_no_harm(world: World, declared: Set<Text>) {
@@ -181,6 +204,13 @@ test "declared boxes never make the advice worse" (seed: u32) {
 test "declared boxes never make the advice worse, even if they're spread over enums" (seed: u32) {
   world = World { ..alike_world(seed, is_nested: true), is_rust: each(false, true) }
   expect_no_harm(world, each(arrays_over(world, 0), random_boxes(world, seed)))
+}
+
+test "declared boxes never make the advice worse, even where it comes from boxing by size" (
+  seed: u32,
+) {
+  world = World { ..nested_world(seed, family_count: 1), is_rust: each(false, true) }
+  expect_no_harm(world, random_boxes(world, seed))
 }
 
 test "the check of the marks refuses just the boxes that the model does, with no marks implied" (

@@ -1,7 +1,7 @@
 import ./declarations
 import ./helpers { boxed_paths, load, load_world, starting_boxes }
 import ./model { World }
-import ./worlds { Style, each_world, random_boxes, random_world }
+import ./worlds { Style, each_world, nested_world, random_boxes, random_world }
 
 test "the report reads back as the same types with the advised boxes, and needs no more advice" (
   seed: u32,
@@ -19,6 +19,13 @@ test "no more advice is needed, even where another choice of boxes is just as go
   var world = random_world(seed, style)
   world.samples.truncate(2)
   expect_final_advice(world, seed)
+}
+
+test "no more advice is needed, even where it comes from boxing by size" (seed: u32) {
+  expect_final_advice(
+    World { ..nested_world(seed, family_count: 1), is_rust: each(false, true) },
+    seed,
+  )
 }
 
 fn expect_final_advice(world: World, seed: Int) {

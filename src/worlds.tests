@@ -123,6 +123,34 @@ fn even_value(edit rng: Rng, types: [Type], of: Type) -> Value {
   Value { variant, parts: List.filled(if of.kind is :array(length) { length } else { 1 }, part) }
 }
 
+// Families of types that share nothing. Each is an enum of wide enums, and nearly all of its samples
+// are of their first variants. Those differ in size, so each family needs a size of its own.
+pub fn nested_world(seed: Int, family_count: Int) -> World {
+  var rng = random.new(seed), types = List<Type>(), samples = List<Sample>()
+  for _ in 0..family_count {
+    usual_length = [1, 4, 16][rng.below(3)]
+    var enums = List<Kind>()
+    for _ in 0..2 + rng.below(3) {
+      bulky = List.filled_by(8 + rng.below(8), _ => Kind.array(usual_length * (3 + rng.below(2))))
+      add_enum(edit types, [Kind.array(usual_length)] + bulky)
+      enums.push(:named(types.size - 1))
+    }
+
+    add_enum(edit types, enums)
+    type_number = types.size - 1
+    for _ in 0..8 {
+      var value = even_value(edit rng, types, types[type_number])
+      while value.parts[0].parts[0].variant > 0 and rng.chance(0.99) {
+        value = even_value(edit rng, types, types[type_number])
+      }
+
+      samples.push(Sample { type_number, value })
+    }
+  }
+
+  World { types, samples, pointer_size: 8, header: 8, granule: 16, min_block: 32 }
+}
+
 pub fn random_boxes(world: World, seed: Int) -> Set<Text> {
   var rng = random.stream(seed, 2)
   chance = [0.0, 0.2, 0.7][rng.below(3)]
