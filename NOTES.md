@@ -1,7 +1,7 @@
 # Notes
 
 ## Open questions
-None.
+- Should the search ever give up on matching boxing by hand, to save time? The ticket asks for a match at every size, in at most twice the time, and some types don't allow both. With `enum E1 { L, A(E0), B(E0, [u8; N]) }` nested so that N halves at each level, each level doubles the number of sizes that give different boxes. 20 levels take about a second, and 40 don't finish, where they used to take no time. The match is a rule that must hold, so every size is tried.
 
 ## Rules that must always hold
 1. Every type that I get back has a finite size.
@@ -17,6 +17,7 @@ None.
 11. Each attribute and visibility comes back on the item that I wrote it on, and the output is still a valid file of types.
 12. Apart from `#[repr(C)]`, my attributes and visibilities change neither the advice nor any number.
 13. A `repr` or a `cfg` that could change a type's size is counted or refused, never passed over.
+14. The advice never takes more memory than boxing by size as README.md describes it, whichever size I pick, and unrelated types in the file don't hide such a saving. Nor does it take more than the search's other moves would reach alone.
 
 ## Other rules
 - A run with no samples is refused.
@@ -33,6 +34,7 @@ None.
 - For the line about `Copy`, any box in a type's own declaration counts, even one in a Vec or one that I declared. A type that's only held in a Vec isn't held inline.
 - `pub` is still a name where nothing that it could mark follows, as in `pub: u8` or a variant `pub(u8)`. `pub(self)` and `pub(in path)` are refused.
 - Each box is judged while the others stay. The search needn't find the least memory, or every group of boxes that would be better gone.
+- In boxing by size, a variant's size is that of its fields as a struct, without the tag. An `inline` variant is passed over, even if its only field could be boxed, and so is a size that would make a type too large. Types are unrelated unless one holds the other inline, or both hold inline a type that could get such a box.
 - Between choices that take the same memory, the search prefers fewer hops, and then fewer boxes, except that unsampled boxes stay.
 - If there's room for only some of the unsampled boxes, the search chooses which stay. One that stays may end up inside a new box, if that saves memory.
 - A declared box on an inline field, on its variant, or on the item of its `Option` or array is an error in the input.

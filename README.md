@@ -52,6 +52,11 @@ advice unchanged, would take more memory or overflow the address space. Otherwis
 wrote it. Its row says `keep box` if it's needed or saves bytes. If inlining it alone would leave
 the total unchanged, the row says `no advice` and `not sampled`, which isn't a recommendation.
 
+The advice never takes more memory than *boxing by size* would. That starts from "before" and picks
+a size, at least a pointer's. From the innermost types outward, it boxes each variant and each
+`Option`'s item that's larger, where the marks allow. The search tries every size, and picks one for
+each group of related types.
+
 If your types are infinite, "before" boxes them as you would by hand. It has a box directly around
 each use of a declared type's name that lies on a cycle, unless an `inline` mark forbids one there:
 `Add(Box<Expr>, Box<Expr>)`, `Option<Box<Node>>` or `[Box<Node>; 4]`. No cycle passes through a Vec
@@ -245,6 +250,7 @@ one value at a time:
 - That the rules for unsampled boxes hold by the exact totals.
 - That the boxes you declared never get you worse advice than declaring none, so the advice never
   takes more memory than having no boxes would.
+- That the advice takes no more memory than boxing by size, at any size, even beside unrelated types.
 - That an enum whose variants each hold one array gets the least memory that it could.
 - That the boxes which "before" adds are the ones described above. Where those wouldn't fit, the
   model only checks that each box that's added instead is needed.

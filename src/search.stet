@@ -1,5 +1,7 @@
 // Looks for boxes that lower the samples' memory. It never keeps a move that adds bytes.
+import ./by_size
 import ./cycles
+import ./groups
 import ./layout { Layout }
 import ./plan { Checkpoint, Plan, Score }
 import ./schema { Boxes, NodeId, Schema, SlotId }
@@ -12,9 +14,11 @@ const reach = 16
 // may make no difference.
 pub fn improve(edit plan: Plan) {
   given = copy plan
+  declared = plan.workload.schema.declared_boxes()
+  var rivals: List<Boxes> = [boxed_by_size(plan, declared)]
   descend(edit plan)
-  start_over(edit plan)
-  match_hand_boxing(edit plan, plan.workload.schema.declared_boxes())
+  if start_over(edit plan) is some(undeclared) { rivals.push(undeclared) }
+  match_hand_boxing(edit plan, declared)
   restore_unsampled(edit plan, given.boxes)
 
   // Taking boxes out and putting them back can move others for no gain.
@@ -22,18 +26,25 @@ pub fn improve(edit plan: Plan) {
     plan = given
     settle(edit plan)
   }
+
+  // This comes last, since a better start can lead the moves above to a worse end.
+  outdo(edit plan, rivals, (edit improved) => restore_unsampled(edit improved, given.boxes))
 }
 
 // Declared boxes can hold each other in place, across more types than a move reaches. So this
-// searches without them, and takes that answer if it's better.
-fn start_over(edit plan: Plan) {
+// searches without them, and takes that answer if it's better. It then goes on to the advice that
+// the types would get with no boxes declared, and returns that.
+fn start_over(edit plan: Plan) -> Boxes? {
   slots = plan.workload.schema.slots
-  if not slots.any(slot => slot.mark is :boxed) { return }
+  if not slots.any(slot => slot.mark is :boxed) { return none }
   no_boxes = Boxes.filled(slots, false)
-  var fresh = cycles.break_cycles(plan.workload, no_boxes) catch :oversized(_) { return }
+  var fresh = cycles.break_cycles(plan.workload, no_boxes) catch :oversized(_) { return none }
+  rival = boxed_by_size(fresh, no_boxes)
   descend(edit fresh)
   match_hand_boxing(edit fresh, no_boxes)
-  if fresh.score < plan.score { plan = fresh }
+  if fresh.score < plan.score { plan = copy fresh }
+  outdo(edit fresh, [rival], (edit _) => {})
+  fresh.boxes
 }
 
 // Breaking the cycles by hand now and then beats the search, which then goes on from those boxes.
@@ -42,6 +53,28 @@ fn match_hand_boxing(edit plan: Plan, take declared: Boxes) {
   if by_hand.score >= plan.score { return }
   plan = by_hand
   descend(edit plan)
+}
+
+// Boxes the report's "before" by size. `needed` is what `break_cycles` made of the declared boxes.
+fn boxed_by_size(needed: Plan, take declared: Boxes) -> Boxes {
+  by_size.best_boxes(cycles.box_by_hand(needed.workload, declared) else needed)
+}
+
+// Takes what's better in each rival, and searches on from there, until boxing the result by size
+// gains nothing either. `tidy` follows each search.
+fn outdo(edit plan: Plan, rivals: [Boxes], tidy: fn(edit Plan)) {
+  var searched = plan.score
+  for rival in rivals { groups.adopt_gains(edit plan, rival) }
+  loop {
+    if plan.score != searched {
+      descend(edit plan)
+      tidy(edit plan)
+    }
+
+    searched = plan.score
+    groups.adopt_gains(edit plan, by_size.best_boxes(plan))
+    if plan.score == searched { return }
+  }
 }
 
 // Puts back each unsampled box that costs no memory. This comes after the search, where such boxes

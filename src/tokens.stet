@@ -38,7 +38,7 @@ pub fn next_item(edit input: Scanner, close: Str, is_first: Bool) -> Bool {
 // false if the input ends in one of those.
 pub fn skip_attribute_spacing(edit input: Scanner) -> ignorable Bool {
   loop {
-    _ = input.skip_to_token()
+    if input.skip_to_token() is some('!'..='.' | '0'..='~') { return true }  // the usual case
     if not input.eat_chars_while(is_attribute_space).is_empty() { continue }
     if not input.eat("/*") { return true }
 

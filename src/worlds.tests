@@ -123,8 +123,9 @@ fn even_value(edit rng: Rng, types: [Type], of: Type) -> Value {
   Value { variant, parts: List.filled(if of.kind is :array(length) { length } else { 1 }, part) }
 }
 
-// Families of types that share nothing. Each is an enum of wide enums, and nearly all of its samples
-// are of their first variants. Those differ in size, so each family needs a size of its own.
+// Families of types that share nothing. Each is an enum of wide enums, and nearly all of its
+// samples are of their first variants. Those differ in size, so each family needs a size of its
+// own.
 pub fn nested_world(seed: Int, family_count: Int) -> World {
   var rng = random.new(seed), types = List<Type>(), samples = List<Sample>()
   for _ in 0..family_count {

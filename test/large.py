@@ -67,6 +67,31 @@ def nested_types(depth):
     assert totals("nested types", types, sample) == (8 * depth + 80, 8 * depth + 8)
 
 
+def nested_enums(count, width, layout):
+    """Nothing gains until every array is boxed, and no two arrays have the same size."""
+    def inner(number):
+        variants = ", ".join(f"V{n}([u8; {100_000 + n * count + number}])" for n in range(width))
+        return f"enum E{number} {{ Ping(u32), {variants} }}\n"
+
+    variants = ", ".join(f"I{n}(E{n})" for n in range(count))
+    types = f"enum M {{ {variants} }}\n" + "".join(map(inner, range(count)))
+    samples = "".join(f"M = I{n}(Ping(1))\n" for n in range(count))
+    _, after = totals("nested enums", types, samples, layout)
+    assert after == 24 * count
+
+
+def unrelated_families(count):
+    """Each family is an enum of two wide enums, with arrays of its own size."""
+    def family(number):
+        variants = ", ".join(f"V{n}([u8; {4096 + number}])" for n in range(11))
+        return (f"enum M{number} {{ In(A{number}), Out(B{number}) }}\n"
+                + "".join(f"enum {name}{number} {{ Ping(u32), {variants} }}\n" for name in "AB"))
+
+    samples = "".join(f"M{n} = In(Ping(1)) M{n} = Out(Ping(1))\n" for n in range(count))
+    _, after = totals("unrelated families", "".join(map(family, range(count))), samples)
+    assert after == 48 * count
+
+
 def large_attributes(size):
     """Very many attributes, and ones that are very deep or that nearly end very often."""
     hashes = "#" * 1000
@@ -111,6 +136,9 @@ wide_enum(2000)
 needless_boxes(2000)
 unsampled_boxes(2000)
 nested_types(2000)
+nested_enums(200, 20, "c")
+nested_enums(200, 20, "rust")
+unrelated_families(2000)
 large_attributes(1_000_000)
 tangle(5, 200)
 tangle(500, 6)

@@ -1,0 +1,58 @@
+import ./helpers { baseline, boxed_paths, load, load_world }
+import ./model { World }
+import ./model_by_hand
+import ./worlds { each_world, nested_world, random_boxes }
+
+// What the samples take with the best limits, by the model.
+fn best_bytes(world: World, before: Set<Text>) -> i128 {
+  workload = load_world(world, before)
+  boxes = best_boxes(Plan.new(workload, workload.schema.declared_boxes()))
+  boxed = Set.of(boxed_paths(workload, boxes))
+  expect boxed.has_all(before) and Set.of(world.free_paths()).has_all(boxed)
+  expect world.has_sizes(boxed)
+  world.usage(boxed).bytes
+}
+
+// The rest of the search would hide most misses here, by finding the same boxes.
+test "no one limit does better" (seed: u32) {
+  world = each_world(seed)
+  if not world.is_possible() { return }
+  before = baseline(world, random_boxes(world, seed)) else return
+  expect best_bytes(world, before) <= model_by_hand.least_bytes(world, before)
+}
+
+test "each family of types gets its own best limit" (seed: u32) {
+  world = World { ..nested_world(seed, family_count: 2), is_rust: each(false, true) }
+  families = world.samples.group_by(sample => sample.type_number).values()
+  expect best_bytes(world, Set())
+    == families.sum(samples => model_by_hand.least_bytes(World { ..world, samples }, Set()))
+}
+
+fn best_paths(types: Str, values: Str) -> List<Text> {
+  workload = load(types, values)
+  boxed_paths(workload, best_boxes(Plan.new(workload, workload.schema.declared_boxes())))
+}
+
+test "types get their own limits though they share a small type, or a Vec or a box holds them" {
+  // X needs a limit below 32, and Y one above 40.
+  types = `enum Id { Id(u32), Unknown } struct Both(Vec<X>, Box<Y>)`
+    + `enum X { A(Id), B([Id; 4]) } enum Y { A(Id, [u64; 4]), B([Id; 9]) }`
+  expect best_paths(types, "X = A(Id(1)) Y = A(Id(1), [1, 2, 3, 4])") == ["Both.1", "X.B", "Y.B"]
+}
+
+test "a variant goes back inline once a lower limit has shrunk it" {
+  types = `enum Outer { A(Inner) } enum Inner { A, B([u64; 8]) }`
+  expect best_paths(types, "Outer = A(A)") == ["Inner.B"]
+}
+
+test "a limit that leaves a type too large is passed over, but lower ones are still tried" {
+  // E takes 19 bytes, and then 24 with a box on C, which S has no room for. One on B too gives 16.
+  types = "enum E \{ A, B([u8; 17]), C([u8; 18]) } struct S([E; {(1 << 56) / 20}])"
+  expect best_paths(types, "E = A") == ["E.B", "E.C"]
+}
+
+test "a type that's too large at the lowest limit doesn't hold back unrelated ones" {
+  crowded = "enum E \{ A, B([u8; 9]) } struct S([E; {(1 << 56) / 10}])"
+  plain = "struct T(Option<[u8; 99]>)"
+  expect best_paths(each(crowded + plain, plain + crowded), "T = T(None)") == ["T.0.Some"]
+}

@@ -1,0 +1,59 @@
+// Splits the types into groups whose boxes can be chosen apart, so that a loss in one group can't
+// hide a gain in another.
+import graph { Components, Graph }
+import ./plan { Plan }
+import ./schema { Boxes, NodeId, SlotId }
+
+// If only the slots that pass `may_move` are moved, what one group's moves save doesn't depend on
+// another's. A slot belongs to its owner's group. Two types aren't joined by a box or a Vec's slot
+// that stays as it is, or by holding a type in which nothing moves.
+pub fn independent(plan: Plan, may_move: fn(SlotId) -> Bool) -> Components {
+  schema = plan.workload.schema
+  var edges = List<(Int, Int)>(), has_move = List.filled(schema.nodes.size, false)
+  for id: SlotId, slot in schema.slots {
+    if may_move(id) {
+      has_move[Int(slot.owner)] = true
+    } else if plan.boxes[id] or not schema.is_embedded(id) {
+      continue
+    }
+
+    edges.push((Int(slot.owner), Int(slot.target)))
+  }
+
+  links = Graph.from_edges(schema.nodes.size, edges) else panic("a slot joins two types")
+  may_change = links.ancestors(has_move)
+  links.filter_edges((_, edge) => may_change[edge.target]).connected_components()
+}
+
+// Takes the rival's boxes in each group where they take fewer bytes. They must give every type a
+// size.
+pub fn adopt_gains(edit plan: Plan, rival: Boxes) {
+  if rival == plan.boxes { return }
+  workload = plan.workload
+  layouts = workload.measure(rival).layouts catch _ {
+    panic("a rival leaves a type without a size")
+  }
+
+  groups = independent(plan, id => plan.boxes[id] != rival[id])
+  var gains = List.filled(groups.count, i128(0))
+  for id: NodeId, _ in workload.schema.nodes {
+    gain = workload.root_bytes(id, plan.layouts[id]) - workload.root_bytes(id, layouts[id])
+    gains[groups.labels[Int(id)]] += gain
+  }
+
+  for id: SlotId, slot in workload.schema.slots {
+    gain = workload.heap_bytes(id, plan.boxes[id], plan.layouts[slot.target])
+      - workload.heap_bytes(id, rival[id], layouts[slot.target])
+    cause = if plan.boxes[id] != rival[id] { slot.owner } else { slot.target }
+    gains[groups.labels[Int(cause)]] += gain
+  }
+
+  var boxes = copy plan.boxes
+  for id: SlotId, slot in workload.schema.slots {
+    if gains[groups.labels[Int(slot.owner)]] > 0 { boxes[id] = rival[id] }
+  }
+
+  plan = Plan.new(plan.workload, boxes) catch _ {
+    panic("one group's boxes changed another's sizes")
+  }
+}
