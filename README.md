@@ -262,9 +262,9 @@ The random types have every scalar, enums of around 256 variants, and arrays nea
 size. One set of types is also compared with a C compiler and glibc, and another with rustc.
 
 **The search isn't exhaustive.** On 1,246 small random schemas it found the least possible memory
-for all but 5, where it was 3% to 68% over. Under `--layout rust` it missed on 48 of 7,230, by up to
-50%. On rare occasions, a few boxes that each save memory would save more if they were all taken
-away.
+for all but 5, where it was 3% to 68% over. Under `--layout rust` it missed on 18 of 7,232, by up to
+17%. Larger schemas can be missed by more, but never so as to do worse than boxing by size. On rare
+occasions, a few boxes that each save memory would save more if they were all taken away.
 
 Samples are read at about 100 MB a second, and may be any depth. Each file has to fit in memory. The
 search's time grows with the square of the declarations' size, or a little faster, and wide enums
@@ -281,3 +281,8 @@ on every small field, so one type with tens of thousands of those can take over 
 | 3,000 in five enums | 30 seconds |
 | 1,000 in one enum, each with a struct of its own | 10 seconds |
 | 3,000 in one enum, each with a struct of its own | over 2 minutes |
+
+Trying every size usually adds little to those times, and about doubles them where it finds a gain,
+since the search then goes on from there. **Types can be built so that it takes far longer.** If
+enums nest so that each has an optional array half as long as the one inside it, every level doubles
+the sizes to try. Twenty such levels take about a second, and forty don't finish.
