@@ -65,11 +65,11 @@ needn't all be needed and don't count as declared. If they would overflow the ad
 "before" adds only boxes that the types can't do without, on rarely used places.
 
 A box can't be `Copy`. The advice stays the same for a type that derives `Copy`, but the report
-gives its price. If the type has a box in the revised declarations, itself or in a type that it holds
-inline at any depth, the table of advice is followed by
+gives its price. If the type has a box in the revised declarations, itself or in a type that it
+holds inline at any depth, the table of advice is followed by
 `// E derives Copy, which a box rules out.` That goes by an item `Copy`, or a path that ends in it,
-in a `derive` on the type, also inside a `cfg_attr`. **Other ways of being `Copy` aren't seen,** such
-as an `impl` or a macro.
+in a `derive` on the type, also inside a `cfg_attr`. **Other ways of being `Copy` aren't seen,**
+such as an `impl` or a macro.
 
 Name any number of sample files, or none to read standard input. The exit code is 1 if the types
 can't be laid out, as when an `inline` mark is impossible, 2 for bad input and 3 for lost output.
@@ -116,9 +116,10 @@ a size are refused as bad input, under either layout:
 **A macro's effect on a type isn't seen.** If an attribute such as `#[bitfield]` rewrites its type,
 the sizes are still those of the type as it's written.
 
-**Samples** are written `Type = value`, where the value is as Rust's derived `{:?}` prints it. Fields
-come in their declared order, and boxes aren't shown, so the same samples fit the revised types. A
-struct or a variant without fields is just its name, even if it's declared with empty brackets.
+**Samples** are written `Type = value`, where the value is as Rust's derived `{:?}` prints it.
+Fields come in their declared order, and boxes aren't shown, so the same samples fit the revised
+types. A struct or a variant without fields is just its name, even if it's declared with empty
+brackets.
 
 ## How sizes are counted
 
@@ -250,7 +251,8 @@ one value at a time:
 - That the rules for unsampled boxes hold by the exact totals.
 - That the boxes you declared never get you worse advice than declaring none, so the advice never
   takes more memory than having no boxes would.
-- That the advice takes no more memory than boxing by size, at any size, even beside unrelated types.
+- That the advice takes no more memory than boxing by size, at any size, even beside unrelated
+  types.
 - That an enum whose variants each hold one array gets the least memory that it could.
 - That the boxes which "before" adds are the ones described above. Where those wouldn't fit, the
   model only checks that each box that's added instead is needed.
