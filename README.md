@@ -72,7 +72,8 @@ in a `derive` on the type, also inside a `cfg_attr`. **Other ways of being `Copy
 such as an `impl` or a macro.
 
 Name any number of sample files, or none to read standard input. The exit code is 1 if the types
-can't be laid out, as when an `inline` mark is impossible, 2 for bad input and 3 for lost output.
+can't be laid out, as when an `inline` mark is impossible, 2 for bad input and 3 for lost output. If
+marks are impossible, the command names them and recommends nothing.
 
 ## Input
 
@@ -284,7 +285,8 @@ on every small field, so one type with tens of thousands of those can take over 
 | 1,000 in one enum, each with a struct of its own | 10 seconds |
 | 3,000 in one enum, each with a struct of its own | over 2 minutes |
 
-Trying every size usually adds little to those times, and about doubles them where it finds a gain,
-since the search then goes on from there. **Types can be built so that it takes far longer.** If
-enums nest so that each has an optional array half as long as the one inside it, every level doubles
-the sizes to try. Twenty such levels take about a second, and forty don't finish.
+Boxing by size always tries every size. That usually adds little to those times, and about doubles
+them where it finds a gain, since the search then goes on from there. **Types can be built so that
+it takes far longer.** If enums such as `enum E1 { L, A(E0), B(E0, [u8; N]) }` nest so that each has
+an array half as long as the one inside it, every level doubles the sizes to try. Twenty such levels
+take about a second, and forty don't finish.
