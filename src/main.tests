@@ -1,6 +1,7 @@
 // These tests run the real main on a simulated machine.
 import tasks
 import server/scenarios { CommandResult, run_command, start_command, write_file }
+import ./command { expect_report, refusal }
 import ./helpers { baseline, boxed_paths, load_world }
 import ./model { World }
 import ./model_report
@@ -53,10 +54,6 @@ const expected = """
 
 fn with_tool(scene: fn()) {
   scenarios.run(main, autostart: false, files: [("types", types), ("values", values)], scene)
-}
-
-fn refusal(exit_code: u8, message: Str) -> CommandResult {
-  CommandResult { exit_code, stderr: "boxplan: {message}\n" }
 }
 
 test "prints the revised declarations and the comparison" with scenarios {
@@ -236,14 +233,6 @@ test "a reader that goes away ends the tool with 141" with scenarios {
   })
 }
 
-fn expect_report(options: Str, declared: Str, samples: Str, printed: Str) {
-  with_tool(() => {
-    write_file("a.types", declared)
-    expect run_command("{options} a.types", input: samples)
-      == CommandResult { stdout: "{printed}\n" }
-  })
-}
-
 test "an Option that hides its tag in a String gets no box" with scenarios {
   declared = `struct User { id: u32, nickname: Option<String> }`
   samples = `
@@ -266,7 +255,7 @@ test "an Option that hides its tag in a String gets no box" with scenarios {
     // bytes              160    160       0
     // reference hops       2      2       0
     `
-  expect_report("--layout rust", declared, samples, printed)
+  expect_report(declared, samples, printed, "--layout rust")
 }
 
 test "Rust's layout reorders the fields of all but a `#[repr(C)]` struct" with scenarios {
@@ -324,7 +313,7 @@ test "Rust's layout reorders the fields of all but a `#[repr(C)]` struct" with s
     // bytes               68     68       0
     // reference hops       0      0       0
     `
-  expect_report("--layout rust", declared, samples, printed)
+  expect_report(declared, samples, printed, "--layout rust")
 }
 
 test "C's layout keeps a `#[repr(C)]`, which changes no size" with scenarios {
@@ -380,7 +369,7 @@ test "C's layout keeps a `#[repr(C)]`, which changes no size" with scenarios {
     // bytes               92     92       0
     // reference hops       0      0       0
     `
-  expect_report("--layout c", declared, samples, printed)
+  expect_report(declared, samples, printed, "--layout c")
 }
 
 test "a tag hides where there are spare values and room" with scenarios {
@@ -446,7 +435,7 @@ test "a tag hides where there are spare values and room" with scenarios {
     // bytes              148    116     -32
     // reference hops       2      1      -1
     `
-  expect_report("--layout rust", declared, samples, printed)
+  expect_report(declared, samples, printed, "--layout rust")
 }
 
 test "a list is compared with its hand boxing by the chosen layout" with scenarios {
@@ -472,7 +461,7 @@ test "a list is compared with its hand boxing by the chosen layout" with scenari
 
     // As declared, some types were infinite, so "before" has 1 box added.
     `
-  expect_report("--layout rust", declared, samples, printed)
+  expect_report(declared, samples, printed, "--layout rust")
 }
 
 test "a variant's only field is boxed so that the tag can hide" with scenarios {
@@ -504,7 +493,7 @@ test "a variant's only field is boxed so that the tag can hide" with scenarios {
     // bytes              200    152     -48
     // reference hops       1      2      +1
     `
-  expect_report("--layout rust", declared, samples, printed)
+  expect_report(declared, samples, printed, "--layout rust")
 }
 
 test "empty contents take no block, with 4-byte pointers" with scenarios {
@@ -541,7 +530,7 @@ test "empty contents take no block, with 4-byte pointers" with scenarios {
     // bytes               60     56      -4
     // reference hops       1      1       0
     `
-  expect_report("--pointer-size 4 --layout rust", declared, samples, printed)
+  expect_report(declared, samples, printed, "--pointer-size 4 --layout rust")
 }
 
 test "a derived `pub` struct comes back with its attribute and visibilities" with scenarios {
@@ -568,7 +557,7 @@ test "a derived `pub` struct comes back with its attribute and visibilities" wit
     // bytes               64     64       0
     // reference hops       1      1       0
     `
-  expect_report("", declared, samples, printed)
+  expect_report(declared, samples, printed)
 }
 
 test "a field's attribute stays before its new box" with scenarios {
@@ -604,7 +593,7 @@ test "a field's attribute stays before its new box" with scenarios {
     // bytes              200    152     -48
     // reference hops       1      2      +1
     `
-  expect_report("--layout rust", declared, samples, printed)
+  expect_report(declared, samples, printed, "--layout rust")
 }
 
 test "`#[repr(C)]` keeps its meaning among other attributes" with scenarios {
@@ -639,7 +628,7 @@ test "`#[repr(C)]` keeps its meaning among other attributes" with scenarios {
     // bytes               40     40       0
     // reference hops       0      0       0
     `
-  expect_report("--layout rust", declared, samples, printed)
+  expect_report(declared, samples, printed, "--layout rust")
 }
 
 test "attributes and visibility come before `inline` and `box`" with scenarios {
@@ -691,7 +680,7 @@ test "attributes and visibility come before `inline` and `box`" with scenarios {
 
     // As declared, some types were infinite, so "before" has 2 boxes added.
     `
-  expect_report("", declared, samples, printed)
+  expect_report(declared, samples, printed)
 }
 
 test "brackets don't count in an attribute's comments and quoted text" with scenarios {
@@ -732,7 +721,7 @@ test "brackets don't count in an attribute's comments and quoted text" with scen
     // bytes                2      2       0
     // reference hops       0      0       0
     `
-  expect_report("", declared, samples, printed)
+  expect_report(declared, samples, printed)
 }
 
 test "a misplaced `pub` or attribute is bad input" with scenarios {
@@ -798,7 +787,7 @@ test "empty braces and parentheses come back, and their samples are bare names" 
     // bytes                2      2       0
     // reference hops       0      0       0
     `
-  expect_report("", declared, samples, printed)
+  expect_report(declared, samples, printed)
 }
 
 test "a block comment in an attribute hides no type" with scenarios {
@@ -827,7 +816,7 @@ test "a block comment in an attribute hides no type" with scenarios {
     // bytes                1      1       0
     // reference hops       0      0       0
     `
-  expect_report("", declared, samples, printed)
+  expect_report(declared, samples, printed)
 }
 
 test "a `repr` or a `cfg` that changes no size is printed back" with scenarios {
@@ -864,7 +853,7 @@ test "a `repr` or a `cfg` that changes no size is printed back" with scenarios {
     // bytes               16     16       0
     // reference hops       0      0       0
     `
-  expect_report("--layout rust", declared, samples, printed)
+  expect_report(declared, samples, printed, "--layout rust")
 }
 
 test "a `repr` or a `cfg` that could change a size is bad input" with scenarios {
@@ -926,7 +915,7 @@ test "each type that derives Copy and gets a box is pointed out" with scenarios 
     // bytes              112     16     -96
     // reference hops       0      0       0
     `
-  expect_report("--layout rust", declared, samples, printed)
+  expect_report(declared, samples, printed, "--layout rust")
 }
 
 test "the bulky variants of two enums inside another are all boxed" with scenarios {
@@ -957,7 +946,7 @@ test "the bulky variants of two enums inside another are all boxed" with scenari
   printed = "// layout: rust\n\nenum Message \{\n  In(Request),\n  Out(Reply),\n}\n\n"
     + names.map(name => "enum {name} \{\n  Ping(u32),\n{boxed}}\n\n").join("")
     + "// place          advice  reason\n{rows.join("")}\n{tables}"
-  expect_report("--layout rust", declared, "Message = In(Ping(1))\nMessage = Out(Ping(1))", printed)
+  expect_report(declared, "Message = In(Ping(1))\nMessage = Out(Ping(1))", printed, "--layout rust")
 }
 
 test "the Options at the ends of two wide structs are both boxed" with scenarios {
@@ -988,5 +977,5 @@ test "the Options at the ends of two wide structs are both boxed" with scenarios
     // bytes            8,848    656  -8,192
     // reference hops       0      0       0
     """
-  expect_report("", declared, samples, printed)
+  expect_report(declared, samples, printed)
 }

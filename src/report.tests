@@ -1,3 +1,5 @@
+import server/scenarios
+import ./command { expect_report }
 import ./declarations
 import ./helpers { boxed_paths, load, load_world, starting_boxes }
 import ./model { World }
@@ -48,19 +50,14 @@ test "a kept box and a type that no sample holds are pointed out" {
 
 expect explain(:saves(1)) == "saves 1 byte"
 
-fn expect_report(types: Str, values: Str, expected: Str) {
-  workload = load(types, values)
-  expect report_text(workload, advice.advise(workload)) == "{expected}\n"
-}
-
-test "the boxes of types that no sample holds stay, with no advice" {
+test "the boxes of types that no sample holds stay, with no advice" with scenarios {
   types = `
     struct S(u8);
     struct A(Box<[u8; 65536]>);
     struct B([Box<A>; 4096]);
     `
-  values = `S = S(1)`
-  expected = `
+  samples = `S = S(1)`
+  printed = `
     struct S(u8);
 
     struct A(Box<[u8; 65536]>);
@@ -80,19 +77,19 @@ test "the boxes of types that no sample holds stay, with no advice" {
     // bytes                1      1       0
     // reference hops       0      0       0
     `
-  expect_report(types, values, expected)
+  expect_report(types, samples, printed)
 }
 
-test "an unsampled box that saves bytes is recommended" {
+test "an unsampled box that saves bytes is recommended" with scenarios {
   types = `
     enum Reply { Done(u64), Failed(Box<Error>) }
     enum Error { Code(u32), Dump(Box<[u8; 4096]>) }
     `
-  values = `
+  samples = `
     Reply = Done(1)
     Reply = Done(2)
     `
-  expected = `
+  printed = `
     enum Reply {
       Done(u64),
       Failed(Box<Error>),
@@ -115,16 +112,16 @@ test "an unsampled box that saves bytes is recommended" {
     // bytes               32     32       0
     // reference hops       0      0       0
     `
-  expect_report(types, values, expected)
+  expect_report(types, samples, printed)
 }
 
-test "an unsampled box that breaks a cycle is recommended where it was written" {
+test "an unsampled box that breaks a cycle is recommended where it was written" with scenarios {
   types = `
     struct S(u8);
     enum E { N(i64), Add(Box<E>, Box<E>), box Big([u8; 4096], u32) }
     `
-  values = `S = S(1)`
-  expected = `
+  samples = `S = S(1)`
+  printed = `
     struct S(u8);
 
     enum E {
@@ -146,13 +143,13 @@ test "an unsampled box that breaks a cycle is recommended where it was written" 
     // bytes                1      1       0
     // reference hops       0      0       0
     `
-  expect_report(types, values, expected)
+  expect_report(types, samples, printed)
 }
 
-test "a box in a Vec that's always empty is unsampled" {
+test "a box in a Vec that's always empty is unsampled" with scenarios {
   types = `struct Log { line: Box<u32>, pages: Vec<Option<Box<[u8; 4096]>>> }`
-  values = `Log = Log { line: 7, pages: [] }`
-  expected = `
+  samples = `Log = Log { line: 7, pages: [] }`
+  printed = `
     struct Log {
       line: u32,
       pages: Vec<Option<Box<[u8; 4096]>>>,
@@ -169,16 +166,16 @@ test "a box in a Vec that's always empty is unsampled" {
     // bytes               64     32     -32
     // reference hops       1      0      -1
     `
-  expect_report(types, values, expected)
+  expect_report(types, samples, printed)
 }
 
-test "unsampled boxes that gain only by going together still go" {
+test "unsampled boxes that gain only by going together still go" with scenarios {
   types = `enum R { Done(u8), Late(Box<u8>), Lost(Box<u8>) }`
-  values = `
+  samples = `
     R = Done(1)
     R = Done(2)
     `
-  expected = `
+  printed = `
     enum R {
       Done(u8),
       Late(u8),
@@ -196,13 +193,13 @@ test "unsampled boxes that gain only by going together still go" {
     // bytes               32      4     -28
     // reference hops       0      0       0
     `
-  expect_report(types, values, expected)
+  expect_report(types, samples, printed)
 }
 
-test "the boxes that are added for the comparison don't count as declared" {
+test "the boxes that are added for the comparison don't count as declared" with scenarios {
   types = `enum Expr { Num(i64), Add(Expr, Expr) }`
-  values = `Expr = Add(Num(1), Num(2))`
-  expected = `
+  samples = `Expr = Add(Num(1), Num(2))`
+  printed = `
     enum Expr {
       Num(i64),
       box Add(Expr, Expr),
@@ -220,17 +217,17 @@ test "the boxes that are added for the comparison don't count as declared" {
 
     // As declared, some types were infinite, so "before" has 2 boxes added.
     `
-  expect_report(types, values, expected)
+  expect_report(types, samples, printed)
 }
 
-test "a ring of enums is compared with a box on each use" {
+test "a ring of enums is compared with a box on each use" with scenarios {
   types = `
     enum A { End, Two(B, B) }
     enum B { End, Two(C, C) }
     enum C { End, Two(A, A) }
     `
-  values = "A = Two(End, End)\n" + "A = End\n".repeat(9)
-  expected = `
+  samples = "A = Two(End, End)\n" + "A = End\n".repeat(9)
+  printed = `
     enum A {
       End,
       box Two(B, B),
@@ -261,20 +258,20 @@ test "a ring of enums is compared with a box on each use" {
 
     // As declared, some types were infinite, so "before" has 6 boxes added.
     `
-  expect_report(types, values, expected)
+  expect_report(types, samples, printed)
 }
 
-test "the comparison adds no box off a cycle, in a Vec or on an inline field" {
+test "the comparison adds no box off a cycle, in a Vec or on an inline field" with scenarios {
   types = `
     struct Span(u32, u32);
     struct Node { span: Span, inline link: Link, kids: Vec<Node> }
     struct Link { next: Option<Node> }
     `
-  values = `
+  samples = `
     Node = Node { span: Span(1, 2), link: Link { next:
       Some(Node { span: Span(3, 4), link: Link { next: None }, kids: [] }) }, kids: [] }
     `
-  expected = `
+  printed = `
     struct Span(u32, u32);
 
     struct Node {
@@ -301,7 +298,7 @@ test "the comparison adds no box off a cycle, in a Vec or on an inline field" {
 
     // As declared, some types were infinite, so "before" has 1 box added.
     `
-  expect_report(types, values, expected)
+  expect_report(types, samples, printed)
 }
 
 fn warns_of_copy(attribute: Str) -> Bool {
