@@ -1,3 +1,5 @@
+import server/scenarios
+import ./command { expect_report }
 import ./declarations
 
 // The attributes at the start of a text, and what's left after them.
@@ -234,4 +236,146 @@ test "each attribute is seen deep in a `cfg_attr`, after any that's harmless" {
   for harmless in Meta.all.filter(meta => meta.known_as == "") {
     expect_verdict(:conditional([:conditional([:plain(harmless)]), :plain(harmless), last]), :tight)
   }
+}
+
+test "brackets don't count in an attribute's comments and quoted text" with scenarios {
+  types = `
+    #[derive(
+        Debug, // and not ]
+        Clone,
+    )]
+    enum Token {
+        #[token("]")] #[short(']')] // dropped
+        Close,
+        #[pattern(r#""[^"]*" ]"#)]
+        #[doc = "a \"[\" // b"]
+        Text(u8),
+        Digit(#[range([1, 9])] u8),
+    }
+    `
+  samples = `Token = Close`
+  printed = `
+    #[derive(
+        Debug, // and not ]
+        Clone,
+    )]
+    enum Token {
+      #[token("]")]
+      #[short(']')]
+      Close,
+      #[pattern(r#""[^"]*" ]"#)]
+      #[doc = "a \"[\" // b"]
+      Text(u8),
+      Digit(#[range([1, 9])] u8),
+    }
+
+    // type   values  size before  size after
+    // Token       1            2           2
+
+    // total           before  after  change
+    // bytes                2      2       0
+    // reference hops       0      0       0
+    `
+  expect_report(types, samples, printed)
+}
+
+test "a block comment in an attribute hides no type" with scenarios {
+  types = `
+    #[a(/* " */)] struct A(u8);
+    #[a(/* " */)] struct B(u8);
+    #[a(/* ] /* see http://x */ ] */)] struct C(u8);
+    `
+  samples = `B = B(1)`
+  printed = `
+    #[a(/* " */)]
+    struct A(u8);
+
+    #[a(/* " */)]
+    struct B(u8);
+
+    #[a(/* ] /* see http://x */ ] */)]
+    struct C(u8);
+
+    // type       values  size before  size after
+    // A     not sampled            1           1
+    // B               1            1           1
+    // C     not sampled            1           1
+
+    // total           before  after  change
+    // bytes                1      1       0
+    // reference hops       0      0       0
+    `
+  expect_report(types, samples, printed)
+}
+
+test "`#[repr(C)]` keeps its meaning among other attributes" with scenarios {
+  types = `
+    #[derive(Debug)]
+    #[ repr(C) ]
+    #[must_use]
+    pub struct Wire(pub u8, pub u64, u8);
+    #[derive(Debug)]
+    pub struct Row(u8, u64, u8);
+    `
+  samples = `
+    Wire = Wire(1, 2, 3)
+    Row = Row(1, 2, 3)
+    `
+  printed = `
+    // layout: rust
+
+    #[derive(Debug)]
+    #[repr(C)]
+    #[must_use]
+    pub struct Wire(pub u8, pub u64, u8);
+
+    #[derive(Debug)]
+    pub struct Row(u8, u64, u8);
+
+    // type  values  size before  size after
+    // Wire       1           24          24
+    // Row        1           16          16
+
+    // total           before  after  change
+    // bytes               40     40       0
+    // reference hops       0      0       0
+    `
+  expect_report(types, samples, printed, "--layout rust")
+}
+
+test "a `repr` or a `cfg` that changes no size is printed back" with scenarios {
+  types = `
+    #[repr(u8)] enum Level { Low, High }
+    #[repr(transparent)] #[doc = "repr(packed)"] struct Id(u32);
+    #[cfg(test)] #[cfg_attr(test, derive(Eq))] #[repr(Rust)] struct Row(u8, u64, Level, Id);
+    `
+  samples = `Row = Row(1, 2, High, Id(3))`
+  printed = `
+    // layout: rust
+
+    #[repr(u8)]
+    enum Level {
+      Low,
+      High,
+    }
+
+    #[repr(transparent)]
+    #[doc = "repr(packed)"]
+    struct Id(u32);
+
+    #[cfg(test)]
+    #[cfg_attr(test, derive(Eq))]
+    #[repr(Rust)]
+    struct Row(u8, u64, Level, Id);
+
+    // type   values  size before  size after
+    // Level       1            1           1
+    // Id          1            4           4
+    // Row         1           16          16
+
+    // total           before  after  change
+    // bytes               16     16       0
+    // reference hops       0      0       0
+    `
+  expect_report(types, samples, printed, "--layout rust")
 }

@@ -1,3 +1,5 @@
+import server/scenarios
+import ./command { expect_report }
 import ./helpers { baseline, boxed_paths, load, load_world }
 import ./model { World }
 import ./model_by_hand
@@ -55,4 +57,66 @@ test "a type that's too large at the lowest limit doesn't hold back unrelated on
   crowded = "enum E \{ A, B([u8; 9]) } struct S([E; {(1 << 56) / 10}])"
   plain = "struct T(Option<[u8; 99]>)"
   expect best_paths(each(crowded + plain, plain + crowded), "T = T(None)") == ["T.0.Some"]
+}
+
+test "the bulky variants of two enums inside another are all boxed" with scenarios {
+  names = ["Request", "Reply"]
+  variants = List.filled_by(11, at => "V{at}")
+  types = `enum Message { In(Request), Out(Reply) }`
+    + names
+      .map(name => {
+        "\nenum {name} \{ Ping(u32), {variants.map(variant => "{variant}([u8; 4096])").join(", ")} }"
+      })
+      .join("")
+
+  boxed = variants.map(variant => "  {variant}(Box<[u8; 4096]>),\n").join("")
+  rows = names.flat_map(name => variants.map(variant => {
+    "// {"{name}.{variant}.0".pad_end(13)}  box     saves 8,160 bytes\n"
+  }))
+
+  tables = `
+    // type     values  size before  size after
+    // Message       2        4,104          24
+    // Request       1        4,100          16
+    // Reply         1        4,100          16
+
+    // total           before  after  change
+    // bytes            8,208     48  -8,160
+    // reference hops       0      0       0
+    `
+  printed = "// layout: rust\n\nenum Message \{\n  In(Request),\n  Out(Reply),\n}\n\n"
+    + names.map(name => "enum {name} \{\n  Ping(u32),\n{boxed}}\n\n").join("")
+    + "// place          advice  reason\n{rows.join("")}\n{tables}"
+  expect_report(types, "Message = In(Ping(1))\nMessage = Out(Ping(1))", printed, "--layout rust")
+}
+
+test "the Options at the ends of two wide structs are both boxed" with scenarios {
+  vectors = "Vec<u8>, ".repeat(13)
+  types = `enum M { A(A), B(B) }`
+    + "struct A({vectors}Option<[u8; 4096]>); struct B({vectors}Option<[u8; 4096]>);"
+  samples = "M = A(A({"[], ".repeat(13)}None)) M = B(B({"[], ".repeat(13)}None))"
+  printed = """
+    enum M \{
+      A(A),
+      B(B),
+    }
+
+    struct A({vectors}Option<Box<[u8; 4096]>>);
+
+    struct B({vectors}Option<Box<[u8; 4096]>>);
+
+    // place      advice  reason
+    // A.13.Some  box     saves 8,192 bytes
+    // B.13.Some  box     saves 8,192 bytes
+
+    // type  values  size before  size after
+    // M          2        4,424         328
+    // A          1        4,416         320
+    // B          1        4,416         320
+
+    // total           before  after  change
+    // bytes            8,848    656  -8,192
+    // reference hops       0      0       0
+    """
+  expect_report(types, samples, printed)
 }

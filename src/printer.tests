@@ -1,3 +1,5 @@
+import server/scenarios
+import ./command { expect_report }
 import ./declarations
 import ./worlds { Style, random_boxes, random_world, types_text, with_prefixes, with_spellings }
 
@@ -132,4 +134,158 @@ test "a type, a variant or a field may be named `pub`" {
     }
     `
   expect reprinted(text) == "{text}\n"
+}
+
+test "a derived `pub` struct comes back with its attribute and visibilities" with scenarios {
+  types = `
+    /// Someone who can sign in.
+    #[derive(Debug, Clone)]
+    pub struct User {
+        pub id: u32,
+        pub(crate) name: String,
+    }
+    `
+  samples = `User = User { id: 1, name: "ann" }`
+  printed = `
+    #[derive(Debug, Clone)]
+    pub struct User {
+      pub id: u32,
+      pub(crate) name: String,
+    }
+
+    // type  values  size before  size after
+    // User       1           32          32
+
+    // total           before  after  change
+    // bytes               64     64       0
+    // reference hops       1      1       0
+    `
+  expect_report(types, samples, printed)
+}
+
+test "a field's attribute stays before its new box" with scenarios {
+  types = `
+    #[derive(Debug, Default)] #[non_exhaustive] pub enum Slot { #[default] Empty, Used(#[allow(dead_code)] u64) }
+    #[derive(Debug)]
+    pub ( super ) struct Table(#[doc(hidden)] #[allow( unused )] pub Vec<Slot>);
+    `
+  samples =
+    `Table = Table([Empty, Empty, Empty, Empty, Empty, Empty, Empty, Empty, Empty, Used(7)])`
+  printed = `
+    // layout: rust
+
+    #[derive(Debug, Default)]
+    #[non_exhaustive]
+    pub enum Slot {
+      #[default]
+      Empty,
+      Used(#[allow(dead_code)] Box<u64>),
+    }
+
+    #[derive(Debug)]
+    pub(super) struct Table(#[doc(hidden)] #[allow( unused )] pub Vec<Slot>);
+
+    // place        advice  reason
+    // Slot.Used.0  box     saves 48 bytes
+
+    // type   values  size before  size after
+    // Slot       10           16           8
+    // Table       1           24          24
+
+    // total           before  after  change
+    // bytes              200    152     -48
+    // reference hops       1      2      +1
+    `
+  expect_report(types, samples, printed, "--layout rust")
+}
+
+test "attributes and visibility come before `inline` and `box`" with scenarios {
+  types = `
+    #[derive(Debug)]
+    pub struct Line { #[doc(hidden)] pub inline at: [u32; 2], #[deprecated] #[allow(unused)] pub n: Box<u32>, value: Expr }
+    #[derive(Debug)]
+    pub enum Expr {
+        #[doc(alias = "Int")] inline Num(i64),
+        #[non_exhaustive]
+        Add {
+            #[doc(hidden)]
+            left: Expr,
+            right: Expr,
+        },
+    }
+    `
+  samples = `Line = Line { at: [1, 2], n: 3, value: Add { left: Num(1), right: Num(2) } }`
+  printed = `
+    #[derive(Debug)]
+    pub struct Line {
+      #[doc(hidden)]
+      pub inline at: [u32; 2],
+      #[deprecated]
+      #[allow(unused)]
+      pub n: u32,
+      value: Expr,
+    }
+
+    #[derive(Debug)]
+    pub enum Expr {
+      #[doc(alias = "Int")]
+      inline Num(i64),
+      #[non_exhaustive]
+      box Add { #[doc(hidden)] left: Expr, right: Expr },
+    }
+
+    // place     advice  reason
+    // Line.n    unbox   a box here saves nothing
+    // Expr.Add  box     breaks a cycle
+
+    // type  values  size before  size after
+    // Line       1           40          32
+    // Expr       3           24          16
+
+    // total           before  after  change
+    // bytes              136     80     -56
+    // reference hops       3      1      -2
+
+    // As declared, some types were infinite, so "before" has 2 boxes added.
+    `
+  expect_report(types, samples, printed)
+}
+
+test "empty braces and parentheses come back, and their samples are bare names" with scenarios {
+  types = `
+    struct A { }
+    struct B( );
+    struct C;
+    enum E { X {}, Y(), Z }
+    `
+  samples = `
+    A = A
+    B = B
+    E = X
+    E = Y
+    `
+  printed = `
+    struct A {}
+
+    struct B();
+
+    struct C;
+
+    enum E {
+      X {},
+      Y(),
+      Z,
+    }
+
+    // type       values  size before  size after
+    // A               1            0           0
+    // B               1            0           0
+    // C     not sampled            0           0
+    // E               2            1           1
+
+    // total           before  after  change
+    // bytes                2      2       0
+    // reference hops       0      0       0
+    `
+  expect_report(types, samples, printed)
 }

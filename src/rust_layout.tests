@@ -1,4 +1,6 @@
 import random
+import server/scenarios
+import ./command { expect_report }
 import ./costs { SizeError }
 import ./helpers { load, load_world }
 import ./model { World }
@@ -103,4 +105,278 @@ test "reordering fields changes no size" (seed: u32) {
   shuffled.samples.clear()
   boxed = random_boxes(world, seed)
   expect sizes(shuffled, boxed) == sizes(world, boxed)
+}
+
+test "an Option that hides its tag in a String gets no box" with scenarios {
+  types = `struct User { id: u32, nickname: Option<String> }`
+  samples = `
+    User = User { id: 1, nickname: Some("ann") }
+    User = User { id: 2, nickname: Some("bo") }
+    User = User { id: 3, nickname: None }
+    `
+  printed = `
+    // layout: rust
+
+    struct User {
+      id: u32,
+      nickname: Option<String>,
+    }
+
+    // type  values  size before  size after
+    // User       3           32          32
+
+    // total           before  after  change
+    // bytes              160    160       0
+    // reference hops       2      2       0
+    `
+  expect_report(types, samples, printed, "--layout rust")
+}
+
+test "Rust's layout reorders the fields of all but a `#[repr(C)]` struct" with scenarios {
+  types = `
+    struct Row(u8, u64, u8);
+    #[repr(C)] struct Wire(u8, u64, u8);
+    #[repr(C)]
+    struct Frame { kind: u8, row: Row, is_last: bool }
+    enum Only { Just(u32) }
+    enum Op { Halt, Load(u32, u8), Jump(u16) }
+    struct Next(inline Option<Frame>);
+    `
+  samples = `
+    Wire = Wire(1, 2, 3)
+    Next = Next(Some(Frame { kind: 1, row: Row(1, 2, 3), is_last: true }))
+    Only = Just(1)
+    Op = Load(1, 2)
+    `
+  printed = `
+    // layout: rust
+
+    struct Row(u8, u64, u8);
+
+    #[repr(C)]
+    struct Wire(u8, u64, u8);
+
+    #[repr(C)]
+    struct Frame {
+      kind: u8,
+      row: Row,
+      is_last: bool,
+    }
+
+    enum Only {
+      Just(u32),
+    }
+
+    enum Op {
+      Halt,
+      Load(u32, u8),
+      Jump(u16),
+    }
+
+    struct Next(inline Option<Frame>);
+
+    // type   values  size before  size after
+    // Row         1           16          16
+    // Wire        1           24          24
+    // Frame       1           32          32
+    // Only        1            4           4
+    // Op          1            8           8
+    // Next        1           32          32
+
+    // total           before  after  change
+    // bytes               68     68       0
+    // reference hops       0      0       0
+    `
+  expect_report(types, samples, printed, "--layout rust")
+}
+
+test "C's layout keeps a `#[repr(C)]`, which changes no size" with scenarios {
+  types = `
+    struct Row(u8, u64, u8);
+    #[repr(C)] struct Wire(u8, u64, u8);
+    #[repr(C)]
+    struct Frame { kind: u8, row: Row, is_last: bool }
+    enum Only { Just(u32) }
+    enum Op { Halt, Load(u32, u8), Jump(u16) }
+    struct Next(inline Option<Frame>);
+    `
+  samples = `
+    Wire = Wire(1, 2, 3)
+    Next = Next(Some(Frame { kind: 1, row: Row(1, 2, 3), is_last: true }))
+    Only = Just(1)
+    Op = Load(1, 2)
+    `
+  printed = `
+    struct Row(u8, u64, u8);
+
+    #[repr(C)]
+    struct Wire(u8, u64, u8);
+
+    #[repr(C)]
+    struct Frame {
+      kind: u8,
+      row: Row,
+      is_last: bool,
+    }
+
+    enum Only {
+      Just(u32),
+    }
+
+    enum Op {
+      Halt,
+      Load(u32, u8),
+      Jump(u16),
+    }
+
+    struct Next(inline Option<Frame>);
+
+    // type   values  size before  size after
+    // Row         1           24          24
+    // Wire        1           24          24
+    // Frame       1           40          40
+    // Only        1            8           8
+    // Op          1           12          12
+    // Next        1           48          48
+
+    // total           before  after  change
+    // bytes               92     92       0
+    // reference hops       0      0       0
+    `
+  expect_report(types, samples, printed, "--layout c")
+}
+
+test "a tag hides where there are spare values and room" with scenarios {
+  types = `
+    struct Flags(inline Option<Option<bool>>, inline Option<char>);
+    enum Value { Null, Int(inline i64), Text(inline String) }
+    enum Name { Short(inline String), Long(inline String) }
+    enum Fits { Big(inline [bool; 4]), Small(inline [u8; 3]) }
+    enum Full { Big(inline [bool; 4]), Small(inline [u8; 4]) }
+    struct Maybe(inline Option<Name>);
+    struct Twice(Option<Option<Box<u64>>>);
+    `
+  samples = `
+    Flags = Flags(Some(None), Some('a'))
+    Value = Text("hi")
+    Maybe = Maybe(Some(Short("")))
+    Fits = Small([1, 2, 3])
+    Twice = Twice(Some(Some(7)))
+    `
+  printed = `
+    // layout: rust
+
+    struct Flags(inline Option<Option<bool>>, inline Option<char>);
+
+    enum Value {
+      Null,
+      Int(inline i64),
+      Text(inline String),
+    }
+
+    enum Name {
+      Short(inline String),
+      Long(inline String),
+    }
+
+    enum Fits {
+      Big(inline [bool; 4]),
+      Small(inline [u8; 3]),
+    }
+
+    enum Full {
+      Big(inline [bool; 4]),
+      Small(inline [u8; 4]),
+    }
+
+    struct Maybe(inline Option<Name>);
+
+    struct Twice(Option<Option<u64>>);
+
+    // place              advice  reason
+    // Twice.0.Some.Some  unbox   a box here saves nothing
+
+    // type        values  size before  size after
+    // Flags            1            8           8
+    // Value            1           24          24
+    // Name             1           32          32
+    // Fits             1            4           4
+    // Full   not sampled            5           5
+    // Maybe            1           32          32
+    // Twice            1           16          16
+
+    // total           before  after  change
+    // bytes              148    116     -32
+    // reference hops       2      1      -1
+    `
+  expect_report(types, samples, printed, "--layout rust")
+}
+
+test "a variant's only field is boxed so that the tag can hide" with scenarios {
+  types = `
+    enum Slot { Empty, Used(u64) }
+    struct Table(Vec<Slot>);
+    `
+  samples = `
+    Table = Table([Empty, Empty, Empty, Empty, Empty, Empty, Empty, Empty, Empty, Used(7)])
+    `
+  printed = `
+    // layout: rust
+
+    enum Slot {
+      Empty,
+      Used(Box<u64>),
+    }
+
+    struct Table(Vec<Slot>);
+
+    // place        advice  reason
+    // Slot.Used.0  box     saves 48 bytes
+
+    // type   values  size before  size after
+    // Slot       10           16           8
+    // Table       1           24          24
+
+    // total           before  after  change
+    // bytes              200    152     -48
+    // reference hops       1      2      +1
+    `
+  expect_report(types, samples, printed, "--layout rust")
+}
+
+test "empty contents take no block, with 4-byte pointers" with scenarios {
+  types = `
+    struct Unit;
+    enum Mode { On }
+    struct Marks { one: Box<Unit>, many: Vec<Mode>, note: Option<String> }
+    `
+  samples = `Marks = Marks { one: Unit, many: [On, On, On], note: Some("ok") }`
+  printed = `
+    // layout: rust
+
+    struct Unit;
+
+    enum Mode {
+      On,
+    }
+
+    struct Marks {
+      one: Unit,
+      many: Vec<Mode>,
+      note: Option<String>,
+    }
+
+    // place      advice  reason
+    // Marks.one  unbox   a box here saves nothing
+
+    // type   values  size before  size after
+    // Unit        1            0           0
+    // Mode        3            0           0
+    // Marks       1           28          24
+
+    // total           before  after  change
+    // bytes               60     56      -4
+    // reference hops       1      1       0
+    `
+  expect_report(types, samples, printed, "--pointer-size 4 --layout rust")
 }
