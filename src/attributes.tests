@@ -1,5 +1,5 @@
 import server/scenarios
-import ./command { expect_report }
+import ./command { expect_report, outcome_of, refusal }
 import ./declarations
 
 // The attributes at the start of a text, and what's left after them.
@@ -378,4 +378,42 @@ test "a `repr` or a `cfg` that changes no size is printed back" with scenarios {
     // reference hops       0      0       0
     `
   expect_report(types, samples, printed, "--layout rust")
+}
+
+const misplaced = "`#[repr(C)]` can only come directly before a struct's declaration"
+const uncounted = "could change a size in a way that isn't counted"
+
+test "a misplaced `#[repr(C)]` is bad input" with scenarios {
+  expect outcome_of("#[repr(C)]\nenum E \{ A, B(u8) }\n", "E = A\n", "--layout rust")
+    == refusal(2, "a.types:1:1: {misplaced}")
+  expect outcome_of("#[derive(Debug)]\n#[repr(C)]\npub enum E \{ A, B(u8) }\n", "E = A\n")
+    == refusal(2, "a.types:2:1: {misplaced}")
+}
+
+test "a misplaced `pub` or an unclosed attribute is bad input" with scenarios {
+  expect outcome_of("#[derive(Debug)]\npub enum E \{\n    pub A(u8),\n}\n", "E = A(1)\n")
+    == refusal(2, "a.types:3:5: a variant can't be `pub`")
+  expect outcome_of("pub struct S(u8);\n#[derive(Debug) struct T(u8);", "S = S(1)\n")
+    == refusal(2, "a.types:2:1: this attribute is never closed")
+}
+
+test "samples take no attribute or visibility" with scenarios {
+  types = `enum Event { Key(char) }`
+  expect outcome_of(types, "#[repr(C)] Event = Key('a')")
+    == refusal(2, "standard input:1:1: {misplaced}")
+  expect outcome_of(types, "#[a] Event = Key('a')")
+    == refusal(2, "standard input:1:1: expected a sample, as in `Type = value`")
+  expect outcome_of(types, "pub Event = Key('a')")
+    == refusal(2, "standard input:1:1: there's no type named pub")
+}
+
+test "a `repr` or a `cfg` that could change a size is bad input" with scenarios {
+  options = "--layout {each("c", "rust")}"
+  with_repr = "#[derive(Debug)]\n#[repr(u8)]\nenum S \{ A, B(u64) }\nstruct T(Vec<S>);\n"
+  expect outcome_of(with_repr, "T = T([A, A, A, A, A, A, A, A, A, A, B(1)])\n", options)
+    == refusal(2, "a.types:2:1: this `repr` {uncounted}")
+
+  with_cfg = "enum S \{\n  A(u8),\n  #[cfg(feature = \"big\")]\n  B([u64; 32]),\n}\n"
+  expect outcome_of(with_cfg, "S = A(1)\n", options)
+    == refusal(2, "a.types:3:3: this `cfg` {uncounted}")
 }

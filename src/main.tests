@@ -1,7 +1,7 @@
 // These tests run the real main on a simulated machine.
 import tasks
 import server/scenarios { CommandResult, run_command, start_command, write_file }
-import ./command { expect_report, refusal }
+import ./command { outcome_of, refusal }
 import ./helpers { baseline, boxed_paths, load_world }
 import ./model { World }
 import ./model_report
@@ -149,30 +149,18 @@ test "the default machine has glibc's blocks" with scenarios {
 }
 
 test "types that can't be laid out are reported" with scenarios {
-  with_tool(() => {
-    write_file("s", "struct A(inline Option<B>) struct B(inline A)")
-    expect run_command("s", input: "A = A(None)")
-      == refusal(1, "impossible: A.0, B.0 can't all be inline, since a type would contain itself")
+  expect outcome_of("struct A(inline Option<B>) struct B(inline A)", "A = A(None)")
+    == refusal(1, "impossible: A.0, B.0 can't all be inline, since a type would contain itself")
 
-    write_file("s", "struct A(inline Option<A>) struct B(inline B)")
-    expect run_command("s", input: "A = A(None)") == CommandResult {
+  expect outcome_of("struct A(inline Option<A>) struct B(inline B)", "A = A(None)")
+    == CommandResult {
       exit_code: 1,
       stderr: "boxplan: impossible: A.0 can't be inline, since a type would contain itself\n"
         + "boxplan: impossible: B.0 can't be inline, since a type would contain itself\n",
     }
 
-    write_file("s", "struct A(Option<[u64; 999999999]>)")
-    expect run_command("s --pointer-size 4", input: "A = A(None)")
-      == refusal(1, "A.0.Some is too large for the address space")
-  })
-}
-
-test "`#[repr(C)]` on an enum is bad input" with scenarios {
-  with_tool(() => {
-    write_file("s", "#[repr(C)]\nenum E \{ A, B(u8) }\n")
-    expect run_command("--layout rust s", input: "E = A\n")
-      == refusal(2, "s:1:1: `#[repr(C)]` can only come directly before a struct's declaration")
-  })
+  expect outcome_of("struct A(Option<[u64; 999999999]>)", "A = A(None)", "--pointer-size 4")
+    == refusal(1, "A.0.Some is too large for the address space")
 }
 
 test "bad input is reported" with scenarios {
@@ -183,10 +171,6 @@ test "bad input is reported" with scenarios {
     expect run_command("types", input: [0xff]) == refusal(2, "standard input: this isn't UTF-8")
     expect run_command("types", input: "\nEvent = Key(1)")
       == refusal(2, "standard input:2:13: expected a value of type char")
-    expect run_command("types", input: "#[repr(C)] Event = Key('a')") == refusal(
-      2,
-      "standard input:1:1: `#[repr(C)]` can only come directly before a struct's declaration",
-    )
   })
 }
 
@@ -230,48 +214,5 @@ test "a reader that goes away ends the tool with 141" with scenarios {
     process = start_command("types values")
     process.close_output()
     expect process.wait_for_exit(1m) == 141
-  })
-}
-
-test "a misplaced `pub` or attribute is bad input" with scenarios {
-  with_tool(() => {
-    write_file("a.types", "#[derive(Debug)]\npub enum E \{\n    pub A(u8),\n}\n")
-    expect run_command("a.types", input: "E = A(1)\n")
-      == refusal(2, "a.types:3:5: a variant can't be `pub`")
-
-    write_file("a.types", "pub struct S(u8);\n#[derive(Debug) struct T(u8);")
-    expect run_command("a.types", input: "S = S(1)\n")
-      == refusal(2, "a.types:2:1: this attribute is never closed")
-
-    write_file("a.types", "#[derive(Debug)]\n#[repr(C)]\npub enum E \{ A, B(u8) }\n")
-    expect run_command("a.types", input: "E = A\n") == refusal(
-      2,
-      "a.types:2:1: `#[repr(C)]` can only come directly before a struct's declaration",
-    )
-  })
-}
-
-test "samples take no attribute or visibility" with scenarios {
-  with_tool(() => {
-    expect run_command("types", input: "#[a] Event = Key('a')")
-      == refusal(2, "standard input:1:1: expected a sample, as in `Type = value`")
-    expect run_command("types", input: "pub Event = Key('a')")
-      == refusal(2, "standard input:1:1: there's no type named pub")
-  })
-}
-
-test "a `repr` or a `cfg` that could change a size is bad input" with scenarios {
-  command = "--layout {each("c", "rust")} a.types"
-  with_tool(() => {
-    write_file(
-      "a.types",
-      "#[derive(Debug)]\n#[repr(u8)]\nenum S \{ A, B(u64) }\nstruct T(Vec<S>);\n",
-    )
-    expect run_command(command, input: "T = T([A, A, A, A, A, A, A, A, A, A, B(1)])\n")
-      == refusal(2, "a.types:2:1: this `repr` could change a size in a way that isn't counted")
-
-    write_file("a.types", "enum S \{\n  A(u8),\n  #[cfg(feature = \"big\")]\n  B([u64; 32]),\n}\n")
-    expect run_command(command, input: "S = A(1)\n")
-      == refusal(2, "a.types:3:3: this `cfg` could change a size in a way that isn't counted")
   })
 }
