@@ -380,6 +380,43 @@ test "a `repr` or a `cfg` that changes no size is printed back" with scenarios {
   expect_report(types, samples, printed, "--layout rust")
 }
 
+test "a spaced `#[repr(C)]` and a conditional `Copy` both count on one struct" with scenarios {
+  types = `
+    #[cfg_attr(test, derive(Clone, core::marker::Copy))]
+    # [ repr /* ] */ ( C ) // as in C
+    ] #[must_use]
+    struct Wire(u8, u64, u8, Option<[u8; 064]>);
+    #[derive(Clone)]
+    struct Batch(Vec<Wire>);
+    `
+  samples = `Batch = Batch([Wire(1, 2, 3, None), Wire(1, 2, 3, None)])`
+  printed = `
+    // layout: rust
+
+    #[cfg_attr(test, derive(Clone, core::marker::Copy))]
+    #[repr(C)]
+    #[must_use]
+    struct Wire(u8, u64, u8, Option<Box<[u8; 064]>>);
+
+    #[derive(Clone)]
+    struct Batch(Vec<Wire>);
+
+    // place        advice  reason
+    // Wire.3.Some  box     saves 112 bytes
+
+    // Wire derives Copy, which a box rules out.
+
+    // type   values  size before  size after
+    // Wire        2           88          32
+    // Batch       1           24          24
+
+    // total           before  after  change
+    // bytes              216    104    -112
+    // reference hops       1      1       0
+    `
+  expect_report(types, samples, printed, "--layout rust")
+}
+
 const misplaced = "`#[repr(C)]` can only come directly before a struct's declaration"
 const uncounted = "could change a size in a way that isn't counted"
 
@@ -388,6 +425,10 @@ test "a misplaced `#[repr(C)]` is bad input" with scenarios {
     == refusal(2, "a.types:1:1: {misplaced}")
   expect outcome_of("#[derive(Debug)]\n#[repr(C)]\npub enum E \{ A, B(u8) }\n", "E = A\n")
     == refusal(2, "a.types:2:1: {misplaced}")
+  expect outcome_of("struct S \{\n  items: Vec<#[repr(C)] u8>,\n}\n", `S = S { items: [] }`)
+    == refusal(2, "a.types:2:14: {misplaced}")
+  expect outcome_of("struct S(u8);\n", "S = S(1)\nS = #[repr(C)] S(2)\n")
+    == refusal(2, "standard input:2:5: {misplaced}")
 }
 
 test "a misplaced `pub` or an unclosed attribute is bad input" with scenarios {
@@ -416,4 +457,7 @@ test "a `repr` or a `cfg` that could change a size is bad input" with scenarios 
   with_cfg = "enum S \{\n  A(u8),\n  #[cfg(feature = \"big\")]\n  B([u64; 32]),\n}\n"
   expect outcome_of(with_cfg, "S = A(1)\n", options)
     == refusal(2, "a.types:3:3: this `cfg` {uncounted}")
+
+  expect outcome_of("#[cfg(test)]\n#[repr(u8)]\nenum E \{ A, box B }\n", "E = A\n", options)
+    == refusal(2, "a.types:2:1: this `repr` {uncounted}")
 }

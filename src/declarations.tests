@@ -87,6 +87,25 @@ test "`#[repr(C)]` is still refused among the attributes of anything but a struc
   expect problem("{before}#[a] #[repr(C)] #[b] {after}") == "1:{before.size + 6}: {misplaced}"
 }
 
+test "of two mistakes among an item's attributes, the same one is always reported" {
+  expect problem(`#[repr(u16)] #[repr(C)] enum E { A }`) == "1:14: {misplaced}"
+  expect problem("#[repr(C)] #[repr(C)] #[a struct S;") == "1:1: {misplaced}"
+  expect problem("#[repr(C)] #[a enum E") == "1:12: this attribute is never closed"
+  expect problem("#[repr(u8)] #[repr(u16)] struct S;").starts_with("1:13: this `repr`")
+  expect problem("#[repr(u16)] struct S(").starts_with("1:1: this `repr`")
+  expect problem("#[repr(u8)] struct S(") == "1:22: expected a type"
+
+  expect problem("struct S(#[cfg(a)] #[repr(C)] u8)").starts_with("1:10: this `cfg`")
+  expect problem("struct S(#[repr(C)] #[a u8)") == "1:10: {misplaced}"
+  expect problem("struct S(#[cfg(a)] #[a u8)") == "1:20: this attribute is never closed"
+}
+
+test "`#[repr(C)]` with a raw name in it is some other `repr`" {
+  attribute = each("#[r#repr(C)]", "#[repr(r#C)]")
+  expect problem("{attribute} struct S;").starts_with("1:1: this `repr`")
+  expect problem("struct S(Vec<{attribute} u8>)") == "1:14: expected a type"
+}
+
 test "no other attribute means `#[repr(C)]`" {
   attribute = each("#[derive(Debug)]", "#[repr(Rust)]", "#[repr(transparent)]", "#[a(repr(C))]")
   expect not parse("{attribute} struct S;").nodes.any(node => node.is_repr_c)

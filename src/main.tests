@@ -130,6 +130,50 @@ test "the options describe the machine" with scenarios {
   })
 }
 
+test "several files of samples are added up, however their values are spread over lines"
+    with scenarios {
+  pretty = `
+    Event = Note(
+        "\u{e9}\n\"x",
+    )
+    Event = Crash(
+        [1, 2, 3, 4],
+        [
+            5,
+            6,
+            7,
+        ],
+    )
+    `
+  printed = `
+    enum Event {
+      Tick(u32),
+      Note(inline String),
+      box Crash([u64; 4], Vec<u16>),
+    }
+
+    // place        advice  reason
+    // Event.Crash  box     saves 96 bytes
+
+    // type   values  size before  size after
+    // Event       5           64          32
+
+    // total           before  after  change
+    // bytes              352    256     -96
+    // reference hops       2      3      +1
+    `
+  with_tool(() => {
+    write_file(
+      "a.types",
+      `enum Event { Tick(u32), Note(inline String), Crash([u64; 4], Vec<u16>) }`,
+    )
+    write_file("one.samples", "Event = Tick(1)\n".repeat(3))
+    write_file("two.samples", pretty)
+    expect run_command("--header 4 --granule 8 --min-block 16 a.types one.samples two.samples")
+      == CommandResult { stdout: "{printed}\n" }
+  })
+}
+
 test "the layout is C's by default, and an unknown one is refused" with scenarios {
   with_tool(() => {
     expect run_command("--layout c types values") == CommandResult { stdout: expected }
@@ -149,7 +193,8 @@ test "the default machine has glibc's blocks" with scenarios {
 }
 
 test "types that can't be laid out are reported" with scenarios {
-  expect outcome_of("struct A(inline Option<B>) struct B(inline A)", "A = A(None)")
+  cycle = "struct A(inline Option<B>); struct B({each("inline A", "inline A, inline u8")});"
+  expect outcome_of(cycle, "A = A(None)")
     == refusal(1, "impossible: A.0, B.0 can't all be inline, since a type would contain itself")
 
   expect outcome_of("struct A(inline Option<A>) struct B(inline B)", "A = A(None)")

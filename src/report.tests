@@ -50,6 +50,25 @@ test "a kept box and a type that no sample holds are pointed out" {
 
 expect explain(:saves(1)) == "saves 1 byte"
 
+test "a box that keeps a type within the address space says so" with scenarios {
+  types = `struct S(u32, Option<Box<[u8; 2147483648]>>);`
+  samples = `S = S(1, None)`
+  printed = `
+    struct S(u32, Option<Box<[u8; 2147483648]>>);
+
+    // place     advice    reason
+    // S.1.Some  keep box  keeps a type within the address space
+
+    // type  values  size before  size after
+    // S          1            8           8
+
+    // total           before  after  change
+    // bytes                8      8       0
+    // reference hops       0      0       0
+    `
+  expect_report(types, samples, printed, "--pointer-size 4")
+}
+
 fn warns_of_copy(attribute: Str) -> Bool {
   workload = load("#[a] {attribute} #[derive(Eq)] struct S(Option<u64>)", "S = S(None)")
   report_text(workload, advice.advise(workload)).contains("// S derives Copy")
