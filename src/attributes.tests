@@ -5,7 +5,7 @@ import ./declarations
 // The attributes at the start of a text, and what's left after them.
 fn split(text: Str) -> (List<Text>, Text) {
   var input = tokens.scanner(text)
-  texts = eat_plain(edit input).map(attribute => attribute.text)
+  texts = eat_before_type(edit input).map(attribute => attribute.text)
   (texts, input.rest)
 }
 
@@ -115,8 +115,8 @@ test "nothing counts in a block comment, wherever it is in an attribute" (parts:
   }
 }
 
-test "only `#[repr(C)]` itself is left for the caller" {
-  expect split("#[a] # [ repr(C) ] #[b]") == (["#[a]"], "# [ repr(C) ] #[b]")
+test "only `#[repr(C)]` itself loses its spacing" {
+  expect split("#[a] # [ repr(C) ] #[b]") == (["#[a]", "#[repr(C)]", "#[b]"], "")
   attribute = each("#[repr(u8)]", "#[repr(c)]", "#[repr(C, packed)]", "#[repr(C) a]")
   expect split(attribute) == ([attribute], "")
 }

@@ -1,6 +1,6 @@
 // Reads type declarations, which are written much as in Rust.
 import scan { Scanner }
-import ./attributes { Attribute, Effect }
+import ./attributes { Attribute }
 import ./schema { Mark, Node, NodeId, Prefix, Scalar, Schema, Shape, Slot, SlotId, Visibility }
 import ./tokens { expect_name, is_at_name, name_bytes, next_item, next_offset }
 
@@ -24,7 +24,7 @@ pub fn parse(text: Str) -> Schema {
     parser.declaration() catch e {
       fail match e {
         TooDeep(_) => parser.input.error("this type nests too deeply")
-        scan.ParseError(error) => tokens.blame_repr_c(parser.input, error)
+        scan.ParseError(error) => attributes.name_stray_repr_c(parser.input, error)
       }
     }
   }
@@ -42,27 +42,19 @@ fn is_built_in(name: Str) -> Bool {
   Scalar.from_name(name) is not none or name is "String" | "Option" | "Vec" | "Box"
 }
 
+// Each attribute is refused as soon as it's known that this type isn't its home.
 fn Parser.declaration(edit self) {
-  var written = attributes.eat_plain(edit @input)
-  repr_c_start = next_offset(edit @input)
-  is_repr_c = tokens.eat_repr_c(edit @input)
-  if is_repr_c {
-    written.push(Attribute { text: "#[repr(C)]", offset: repr_c_start, effect: :harmless })
-    written.append(attributes.eat_plain(edit @input))
-  }
-
-  prefix = Prefix {
-    attributes: written.map(attribute => attribute.text),
-    visibility: @visibility(),
-  }
-
+  written = attributes.eat_before_type(edit @input)
+  prefix = Prefix { attributes: texts(written), visibility: @visibility() }
   is_struct = @input.eat_keyword("struct", name_bytes)
-  if is_repr_c and not is_struct { fail @input.error_at(repr_c_start, tokens.misplaced_repr_c) }
-  if not is_struct and not @input.eat_keyword("enum", name_bytes) {
-    fail @input.error("expected `struct` or `enum`")
+  if not is_struct {
+    attributes.refuse(@input, written, home: :structs)
+    if not @input.eat_keyword("enum", name_bytes) {
+      fail @input.error("expected `struct` or `enum`")
+    }
   }
 
-  @refuse_effects(written, allowed: [:cfg, :byte_repr])
+  attributes.refuse(@input, written, home: :nowhere)
   start = next_offset(edit @input)
   name = expect_name(edit @input, "a name for the type")
   if is_built_in(name) or @schema.types.has(name) {
@@ -71,13 +63,18 @@ fn Parser.declaration(edit self) {
 
   node = @named_node(name, start)
   @schema.types[name] = node
-  @schema.nodes[node].is_repr_c = is_repr_c
+  @schema.nodes[node].is_repr_c = written.any(attribute => attribute.effect is :repr_c)
   @schema.nodes[node].derives_copy = written.any(attribute => attribute.effect is :derives_copy)
   @keep_prefix(name, prefix)
   if is_struct { @fields(node, name, is_variant: false) } else { @variants(node, name) }
-  if not @is_only_a_tag(@schema.nodes[node]) { @refuse_effects(written, allowed: [:cfg]) }
+  if not @is_only_a_tag(@schema.nodes[node]) {
+    attributes.refuse(@input, written, home: :tag_only_enums)
+  }
+
   _ = @input.eat_token(";")
 }
+
+fn texts(written: [Attribute]) -> List<Text> { written.map(attribute => attribute.text) }
 
 // Whether either layout gives a type a tag and nothing else, just as `#[repr(u8)]` would.
 fn Parser.is_only_a_tag(self, node: Node) -> Bool {
@@ -87,20 +84,9 @@ fn Parser.is_only_a_tag(self, node: Node) -> Bool {
   })
 }
 
-fn Parser.refuse_effects(self, written: [Attribute], allowed: [Effect]) {
-  for attribute in written {
-    resizer = attribute.effect.resizer else continue
-    if allowed.has(attribute.effect) { continue }
-    message = "this {resizer} could change a size in a way that isn't counted"
-    fail @input.error_at(attribute.offset, message)
-  }
-}
-
 // Reads the attributes of a variant or a field.
 fn Parser.member_prefix(edit self) -> Prefix {
-  written = attributes.eat_plain(edit @input)
-  @refuse_effects(written, allowed: [])
-  Prefix { attributes: written.map(attribute => attribute.text) }
+  Prefix { attributes: texts(attributes.eat_before_member(edit @input)) }
 }
 
 // As with a mark, `pub` is left to be a name unless something that it could apply to follows.

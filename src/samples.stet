@@ -1,5 +1,6 @@
 // Reads sample values, checks them against their types and counts what's in them.
 import scan { Scanner }
+import ./attributes
 import ./layout { Machine }
 import ./literals
 import ./schema { Node, NodeId, Schema, SlotId }
@@ -30,7 +31,7 @@ pub fn Census.add(edit self, schema: Schema, machine: Machine, text: Str) {
   }
 
   while reader.input.skip_to_token() is not none {
-    reader.sample(edit self) catch e { fail tokens.blame_repr_c(reader.input, e) }
+    reader.sample(edit self) catch e { fail attributes.name_stray_repr_c(reader.input, e) }
   }
 }
 
