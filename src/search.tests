@@ -3,7 +3,6 @@ import ./costs { Workload }
 import ./helpers { boxed_paths, load, load_world }
 import ./layout { Convention, Machine }
 import ./model { World }
-import ./schema { Boxes }
 import ./worlds { random_boxes, random_world }
 
 fn boxes_for(types: Str, values: Str, convention: Convention = :c) -> List<Text> {
