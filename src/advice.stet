@@ -41,7 +41,7 @@ pub fn advise(workload: Workload) -> Advice {
 
   declared = workload.schema.declared_boxes()
   var plan = cycles.break_cycles(workload, declared)
-  baseline = cycles.box_by_hand(workload, declared)?.boxes else plan.boxes
+  baseline = cycles.box_each_name(workload, declared)?.boxes else plan.boxes
   cycle_boxes = count_added(workload.schema, baseline)
   before = workload.measure(baseline)
   search.improve(edit plan)

@@ -2,7 +2,7 @@ import ./costs { SizeError }
 import ./helpers { baseline, boxed_paths, load, load_world, starting_boxes }
 import ./layout { Machine }
 import ./model { World }
-import ./model_by_hand
+import ./model_by_size
 import ./worlds { Style, alike_world, each_world, nested_world, random_boxes, random_world }
 
 test "each kind of reason is given" {
@@ -64,7 +64,7 @@ test "the model agrees with the totals, and with the reason for every box" (seed
   }
 }
 
-test "the comparison is with the types as they'd be boxed by hand, and they never do better" (
+test "the comparison is with a box on each name on a cycle, and that never does better" (
   seed: u32,
 ) {
   world = each_world(seed)
@@ -97,13 +97,13 @@ test "the comparison has only the boxes that are needed, if one on each name wou
   expect added_paths("struct A([B; 0]) struct B([A; {most + 1}])") == ["A.0[]"]
 }
 
-test "the advice is as good as boxing by hand where the search alone isn't, whatever's declared" {
+test "the advice is as good as a box on each name where the search alone isn't, whatever's declared" {
   first = each("A(T, Vec<T>)", "box A(T, Vec<T>)")
   last = each("C(Option<u32>, T)", "box C(Option<u32>, T)")
   values = "T = A(B([]), [C(None, A(B([]), []))]) T = C(Some(1), B([])) T = A(B([B([])]), [])"
   advice = advise(load("enum T \{ {first}, B(Vec<T>), {last} }", values))
 
-  // By hand, a T takes 40 bytes. There are 3 samples, 5 boxes and 2 buffers of one item.
+  // With those boxes, a T takes 40 bytes. There are 3 samples, 5 boxes and 2 buffers of one item.
   expect advice.after.bytes == 3 * 40 + 7 * 48
 }
 
@@ -167,17 +167,17 @@ test "an enum of arrays gets the least memory, however many boxes have to move t
   expect advised_bytes(world, each(arrays_over(world, 0), random_boxes(world, seed))) == least
 }
 
-test "the advice never takes more memory than boxing by hand, whichever size is picked" (
+test "the advice never takes more memory than boxing by size, whichever size is picked" (
   seed: u32,
 ) {
   world = each_world(seed)
   if not world.is_possible() { return }
   declared = random_boxes(world, seed)
   before = baseline(world, declared) else return
-  expect advised_bytes(world, declared) <= model_by_hand.least_bytes(world, before)
+  expect advised_bytes(world, declared) <= model_by_size.least_bytes(world, before)
 }
 
-test "each family of nested enums does as well as by hand, whatever else is in the file" (
+test "each family of nested enums does as well as boxing by size, whatever else is in the file" (
   seed: u32,
 ) {
   world = World { ..nested_world(seed, family_count: 2), is_rust: each(false, true) }
@@ -185,7 +185,7 @@ test "each family of nested enums does as well as by hand, whatever else is in t
   advised = advised_boxes(world, declared)
   for _, samples in world.samples.group_by(sample => sample.type_number) {
     family = World { ..world, samples }
-    expect family.usage(advised).bytes <= model_by_hand.least_bytes(family, declared)
+    expect family.usage(advised).bytes <= model_by_size.least_bytes(family, declared)
   }
 }
 

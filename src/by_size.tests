@@ -2,7 +2,7 @@ import server/scenarios
 import ./command { expect_report }
 import ./helpers { baseline, boxed_paths, load, load_world }
 import ./model { World }
-import ./model_by_hand
+import ./model_by_size
 import ./worlds { each_world, nested_world, random_boxes }
 
 // What the samples take with the best limits, by the model.
@@ -20,14 +20,14 @@ test "no one limit does better" (seed: u32) {
   world = each_world(seed)
   if not world.is_possible() { return }
   before = baseline(world, random_boxes(world, seed)) else return
-  expect best_bytes(world, before) <= model_by_hand.least_bytes(world, before)
+  expect best_bytes(world, before) <= model_by_size.least_bytes(world, before)
 }
 
 test "each family of types gets its own best limit" (seed: u32) {
   world = World { ..nested_world(seed, family_count: 2), is_rust: each(false, true) }
   families = world.samples.group_by(sample => sample.type_number).values()
   expect best_bytes(world, Set())
-    == families.sum(samples => model_by_hand.least_bytes(World { ..world, samples }, Set()))
+    == families.sum(samples => model_by_size.least_bytes(World { ..world, samples }, Set()))
 }
 
 fn best_paths(types: Str, values: Str) -> List<Text> {

@@ -55,7 +55,7 @@ fn inlining_order(workload: Workload, id: SlotId) -> (Int, Bool) {
 // cycle. Returns none if there's no cycle, or a type would be too large. No mark may be impossible.
 //
 // That breaks every cycle, since a mark that pins such a use also pins its field and its variant.
-pub fn box_by_hand(workload: Workload, take given: Boxes) -> Plan? {
+pub fn box_each_name(workload: Workload, take given: Boxes) -> Plan? {
   var boxes = given
   added = box_names(workload, edit boxes)
   if added.is_empty() { return none }

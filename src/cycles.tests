@@ -53,7 +53,7 @@ test "under Rust's layout, an enum of one variant may be empty too" {
     == ["A.V.0[]"]
 }
 
-test "types aren't too large if boxing them by hand lets a tag hide" {
+test "types aren't too large if a box on each name lets a tag hide" {
   // An Option of S takes 32 bytes if its tag can hide in the bool, and 48 if E.B is boxed.
   types =
     `enum E { A, B(bool, E) } struct S(u128, E)` + "struct Huge([Option<S>; {(1 << 56) / 32}])"

@@ -46,7 +46,7 @@ pub fn starting_boxes(workload: Workload) -> Set<Text>? {
 // The boxes that the report's "before" should have, or none if a type is too large.
 pub fn baseline(world: World, declared: Set<Text>) -> Set<Text>? {
   needed = try starting_boxes(load_world(world, declared))
-  by_hand = world.boxed_by_hand(declared)
-  expect world.is_finite(by_hand)
-  if world.has_sizes(by_hand) { by_hand } else { needed }
+  on_names = world.with_each_name_boxed(declared)
+  expect world.is_finite(on_names)
+  if world.has_sizes(on_names) { on_names } else { needed }
 }

@@ -121,7 +121,7 @@ fn names_in_bytes(of: Type) -> List<Int> {
 }
 
 // The declared boxes, and one around each use of a type's name that's on a cycle and may be boxed.
-pub fn World.boxed_by_hand(self, declared: Set<Text>) -> Set<Text> {
+pub fn World.with_each_name_boxed(self, declared: Set<Text>) -> Set<Text> {
   free = @free_paths()
   added = @places().filter(place => {
     place.kind is :named(_) and free.has(place.path) and @is_on_cycle(place, declared)

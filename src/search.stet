@@ -14,7 +14,7 @@ pub fn improve(edit plan: Plan) {
   var rivals: List<Boxes> = [boxed_by_size(plan, declared)]
   descend(edit plan)
   if start_over(edit plan) is some(undeclared) { rivals.push(undeclared) }
-  match_hand_boxing(edit plan, declared)
+  match_baseline(edit plan, declared)
   restore_unsampled(edit plan, given.boxes)
 
   // Taking boxes out and putting them back can move others for no gain.
@@ -37,23 +37,23 @@ fn start_over(edit plan: Plan) -> Boxes? {
   var fresh = cycles.break_cycles(plan.workload, no_boxes) catch :oversized(_) { return none }
   rival = boxed_by_size(fresh, no_boxes)
   descend(edit fresh)
-  match_hand_boxing(edit fresh, no_boxes)
+  match_baseline(edit fresh, no_boxes)
   if fresh.score < plan.score { plan = copy fresh }
   outdo(edit fresh, [rival], (edit _) => {})
   fresh.boxes
 }
 
-// Breaking the cycles by hand now and then beats the search, which then goes on from those boxes.
-fn match_hand_boxing(edit plan: Plan, take declared: Boxes) {
-  by_hand = cycles.box_by_hand(plan.workload, declared) else return
-  if by_hand.score >= plan.score { return }
-  plan = by_hand
+// A box on each name now and then beats the search, which then goes on from those boxes.
+fn match_baseline(edit plan: Plan, take declared: Boxes) {
+  baseline = cycles.box_each_name(plan.workload, declared) else return
+  if baseline.score >= plan.score { return }
+  plan = baseline
   descend(edit plan)
 }
 
 // Boxes the report's "before" by size. `needed` is what `break_cycles` made of the declared boxes.
 fn boxed_by_size(needed: Plan, take declared: Boxes) -> Boxes {
-  by_size.best_boxes(cycles.box_by_hand(needed.workload, declared) else needed)
+  by_size.best_boxes(cycles.box_each_name(needed.workload, declared) else needed)
 }
 
 // Takes what's better in each rival, and searches on from there, until boxing the result by size

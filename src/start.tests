@@ -107,7 +107,7 @@ test "the comparison adds no box off a cycle, in a Vec or on an inline field" wi
   expect_report(types, samples, printed)
 }
 
-test "a list is compared with its hand boxing by the chosen layout" with scenarios {
+test "a list is compared with a box on its name, by the chosen layout" with scenarios {
   types = `enum List { Nil, Cons(u32, List) }`
   samples = `List = Cons(1, Cons(2, Nil))`
   printed = `

@@ -1,8 +1,8 @@
-// Boxing by size as the owner would do it by hand, starting afresh for each size.
+// The model's boxing by size, which starts afresh for each size.
 import ./model { Type, World }
 
 // `largest_kept` is the size of the largest value that could have been boxed, and wasn't.
-type Hand {
+type Pass {
   world: read World,
   free: read Set<Text>,
   limit: Int,
@@ -15,21 +15,21 @@ pub fn least_bytes(world: World, before: Set<Text>) -> i128 {
   free = Set.of(world.free_paths())
   var least = world.usage(before).bytes, limit = world.size_limit()
   while limit >= world.pointer_size {
-    var hand = Hand { world, free, limit, boxed: before }
-    hand.box_everywhere() catch _ {}
-    if world.has_sizes(hand.boxed) { least = min(least, world.usage(hand.boxed).bytes) }
-    limit = hand.largest_kept - 1  // Any size between these gives the same boxes.
+    var pass = Pass { world, free, limit, boxed: before }
+    pass.box_everywhere() catch _ {}
+    if world.has_sizes(pass.boxed) { least = min(least, world.usage(pass.boxed).bytes) }
+    limit = pass.largest_kept - 1  // Any size between these gives the same boxes.
   }
 
   least
 }
 
 // Stops at a type that's too large.
-fn Hand.box_everywhere(edit self) {
+fn Pass.box_everywhere(edit self) {
   for place in @world.places() { @box_within(place) }
 }
 
-fn Hand.box_within(edit self, of: Type) {
+fn Pass.box_within(edit self, of: Type) {
   if of.kind is :named(number) { return @box_within(@world.types[number]) }
   for part in of.parts {
     if of.kind is :vector or @boxed.has(part.path) { continue }
