@@ -5,6 +5,7 @@ import ./plan { Plan, Refusal }
 import ./rules
 import ./schema { Boxes, Schema, SlotId }
 import ./search
+import ./start { Start }
 
 pub type Saving = i128 where it > 0
 
@@ -39,12 +40,11 @@ pub fn advise(workload: Workload) -> Advice {
   groups = cycles.impossible_marks(workload.schema)
   if not groups.is_empty() { fail ImpossibleMarks { groups } }
 
-  declared = workload.schema.declared_boxes()
-  var plan = cycles.break_cycles(workload, declared)
-  baseline = cycles.box_each_name(workload, declared)?.boxes else plan.boxes
+  start = Start.new(workload, workload.schema.declared_boxes())
+  baseline = start.baseline.boxes
   cycle_boxes = count_added(workload.schema, baseline)
   before = workload.measure(baseline)
-  search.improve(edit plan)
+  var plan = search.best_plan(start)
 
   var reasons = Map<SlotId, Reason>()
   for id: SlotId, _ in workload.schema.slots {

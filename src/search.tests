@@ -1,14 +1,13 @@
-import ./cycles
 import ./costs { Workload }
 import ./helpers { boxed_paths, load, load_world }
 import ./layout { Convention, Machine }
 import ./model { World }
+import ./schema { Boxes }
 import ./worlds { random_boxes, random_world }
 
 fn boxes_for(types: Str, values: Str, convention: Convention = :c) -> List<Text> {
   workload = load(types, values, Machine { convention })
-  var plan = cycles.break_cycles(workload, workload.schema.declared_boxes())
-  improve(edit plan)
+  plan = best_plan(Start.new(workload, workload.schema.declared_boxes()))
   boxed_paths(workload, plan.boxes)
 }
 
@@ -160,8 +159,7 @@ test "the search nearly always finds the least memory that any boxes could give"
     if not 4 <= free.size <= 14 or not world.is_finite(free) { continue }
 
     workload = load_world(world, random_boxes(world, seed))
-    var plan = cycles.break_cycles(workload, workload.schema.declared_boxes())
-    improve(edit plan)
+    plan = best_plan(Start.new(workload, workload.schema.declared_boxes()))
     tried += 1
     least = least_bytes(workload)
     if plan.score.bytes != least { percents_over.push(plan.score.bytes * 100 / least - 100) }
