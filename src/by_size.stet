@@ -5,6 +5,7 @@ import ./costs { Layouts }
 import ./groups
 import ./plan { Plan }
 import ./schema { Boxes, NodeId, SlotId }
+import ./score { cost_of_flip, cost_of_resize }
 
 // Adds such boxes to those of `start`. Each independent group of types gets whichever limit takes
 // the fewest bytes, out of all that are at least a pointer's size.
@@ -100,13 +101,9 @@ fn Sweep.apply(edit self, limit: Size, take ranks: List<Int>) {
     _ = @oversized.swap_remove(node)
     if current == previous { continue }
     @layouts[node] = current
-    @growth += workload.root_bytes(node, current) - workload.root_bytes(node, previous)
-    for id in @start.holders[node] {
-      if @boxes[id] or not workload.schema.is_embedded(id) {
-        @growth += workload.heap_bytes(id, @boxes[id], current)
-          - workload.heap_bytes(id, @boxes[id], previous)
-      }
-
+    holders = @start.holders[node]
+    @growth += cost_of_resize(workload, @boxes, node, holders, previous, current).bytes
+    for id in holders {
       if workload.schema.is_embedded(id) and not @start.boxes[id] {
         queue.push(@ranks[workload.schema.slots[id].owner], (a, b) => a < b)
       }
@@ -125,8 +122,7 @@ fn Sweep.choose_boxes(edit self, node: NodeId, limit: Size) -> Size {
     if not is_boxed { largest = max(largest, value.size) }
     if is_boxed == @boxes[id] { continue }
     @boxes[id] = is_boxed
-    @growth += workload.heap_bytes(id, is_boxed, value)
-      - workload.heap_bytes(id, not is_boxed, value)
+    @growth += cost_of_flip(workload, id, is_boxed, value).bytes
   }
 
   largest

@@ -3,6 +3,7 @@
 import graph { Components, Graph }
 import ./plan { Plan }
 import ./schema { Boxes, NodeId, SlotId }
+import ./score { cost_of_flip, cost_of_resize }
 
 // If only the slots that pass `may_move` are moved, what one group's moves save doesn't depend on
 // another's. A slot belongs to its owner's group. Two types aren't joined by a box or a Vec's slot
@@ -35,22 +36,22 @@ pub fn adopt_gains(edit plan: Plan, rival: Boxes) {
   }
 
   groups = independent(plan, id => plan.boxes[id] != rival[id])
-  var gains = List.filled(groups.count, i128(0))
+  var growth = List.filled(groups.count, i128(0))
   for id: NodeId, _ in workload.schema.nodes {
-    gain = workload.root_bytes(id, plan.layouts[id]) - workload.root_bytes(id, layouts[id])
-    gains[groups.labels[Int(id)]] += gain
+    if layouts[id] == plan.layouts[id] { continue }
+    cost = cost_of_resize(workload, plan.boxes, id, plan.holders[id], plan.layouts[id], layouts[id])
+    growth[groups.labels[Int(id)]] += cost.bytes
   }
 
   for id: SlotId, slot in workload.schema.slots {
-    gain = workload.heap_bytes(id, plan.boxes[id], plan.layouts[slot.target])
-      - workload.heap_bytes(id, rival[id], layouts[slot.target])
-    cause = if plan.boxes[id] != rival[id] { slot.owner } else { slot.target }
-    gains[groups.labels[Int(cause)]] += gain
+    if rival[id] == plan.boxes[id] { continue }
+    cost = cost_of_flip(workload, id, rival[id], layouts[slot.target])
+    growth[groups.labels[Int(slot.owner)]] += cost.bytes
   }
 
   var boxes = copy plan.boxes
   for id: SlotId, slot in workload.schema.slots {
-    if gains[groups.labels[Int(slot.owner)]] > 0 { boxes[id] = rival[id] }
+    if growth[groups.labels[Int(slot.owner)]] < 0 { boxes[id] = rival[id] }
   }
 
   plan = Plan.new(plan.workload, boxes) catch _ {

@@ -3,8 +3,9 @@
 import ./candidates {
   boxes_around, boxes_within, cheapest_box, could_shrink, reach, used_boxes, value_size,
 }
-import ./plan { Checkpoint, Plan, Score }
+import ./plan { Checkpoint, Plan }
 import ./schema { NodeId, SlotId }
+import ./score { Score }
 
 // Makes moves until none of them lowers the plan's score.
 pub fn descend(edit plan: Plan) {

@@ -3,11 +3,7 @@
 import ./costs { Layouts, Workload }
 import ./layout { Layout }
 import ./schema { Boxes, NodeId, SlotId }
-
-// Lower is better. A box that saves no bytes loses on its hops, or else just for being a box.
-pub data Score { bytes: i128, hops: Int, box_count: Int }
-
-pub Score is Ordered
+import ./score { Score, cost_of_flip, cost_of_resize }
 
 // Why a slot can't be moved.
 pub type Refusal = pinned | infinite | oversized
@@ -98,15 +94,9 @@ pub fn Plan.roll_back(edit self, to: Checkpoint) {
 pub fn Plan.commit(edit self) { @journal.clear() }
 
 fn Plan.toggle(edit self, id: SlotId) {
-  value = @layouts[@workload.schema.slots[id].target]
-  is_boxed = not @boxes[id]
   @journal.push(:flip(id))
-  @boxes[id] = is_boxed
-
-  @score.bytes += @workload.heap_bytes(id, is_boxed, value)
-    - @workload.heap_bytes(id, not is_boxed, value)
-  @score.hops += @workload.hops(id, is_boxed, value) - @workload.hops(id, not is_boxed, value)
-  @score.box_count += if is_boxed { 1 } else { -1 }
+  @boxes[id] = not @boxes[id]
+  @score.add(cost_of_flip(@workload, id, @boxes[id], @layouts[@workload.schema.slots[id].target]))
 }
 
 // Lowers `inner` below `outer`, and the types that it contains below it. Returns false if `outer`
@@ -144,22 +134,10 @@ fn Plan.lay_out_queued(edit self) {
 
     @journal.push(:layout(node, previous))
     @layouts[node] = current
-    @score.bytes += @workload.root_bytes(node, current) - @workload.root_bytes(node, previous)
-    can_change_hops = (current.size == 0) != (previous.size == 0)
+    @score.add(cost_of_resize(@workload, @boxes, node, @holders[node], previous, current))
     for at in 0..@holders[node].size {
       holder = @holders[node][at]
-      is_boxed = @boxes[holder]
-      if not is_boxed {
-        @enqueue_owner(holder)
-        if @workload.schema.is_embedded(holder) { continue }  // It has nothing on the heap.
-      }
-
-      @score.bytes += @workload.heap_bytes(holder, is_boxed, current)
-        - @workload.heap_bytes(holder, is_boxed, previous)
-      if can_change_hops {
-        @score.hops += @workload.hops(holder, is_boxed, current)
-          - @workload.hops(holder, is_boxed, previous)
-      }
+      if not @boxes[holder] { @enqueue_owner(holder) }
     }
   }
 }

@@ -50,12 +50,6 @@ test "a move that empties a type takes away the hops to it" {
   }
 }
 
-test "fewer bytes come first, then fewer hops, and then fewer boxes" {
-  expect Score { bytes: 1, hops: 9, box_count: 9 } < Score { bytes: 2, hops: 0, box_count: 0 }
-  expect Score { bytes: 1, hops: 1, box_count: 9 } < Score { bytes: 1, hops: 2, box_count: 0 }
-  expect Score { bytes: 1, hops: 1, box_count: 1 } < Score { bytes: 1, hops: 1, box_count: 2 }
-}
-
 test "after any moves and rollbacks, a plan agrees with one made from scratch" (seed: u32) {
   world = each_world(seed)
   all_boxed = Set.of(world.free_paths())
