@@ -4,6 +4,7 @@ import ./costs { Layouts, Workload }
 import ./layout { Layout }
 import ./schema { Boxes, NodeId, SlotId }
 import ./score { Score, cost_of_flip, cost_of_resize }
+import ./type_queue { TypeQueue }
 
 // Why a slot can't be moved.
 pub type Refusal = pinned | infinite | oversized
@@ -16,9 +17,8 @@ pub type Plan {
   pub readonly layouts: Layouts,
   pub readonly score: Score,
   pub readonly holders: SideTable<NodeId, List<SlotId>>,  // the slots that hold each type
-  ranks: SideTable<NodeId, Int>,
-  queue: Heap<(Int, NodeId)> = Heap(),  // the types to visit, lowest first; empty between calls
-  is_queued: SideTable<NodeId, Bool>,
+  pub readonly ranks: SideTable<NodeId, Int>,
+  queue: TypeQueue,  // empty between calls
   journal: List<Undo> = [],
 }
 
@@ -47,7 +47,7 @@ pub fn Plan.new(workload: Workload, take boxes: Boxes) -> Plan {
     score,
     holders,
     ranks: SideTable { items: components.labels.map(label => Int(label)) },
-    is_queued: SideTable.filled(schema.nodes, false),
+    queue: TypeQueue.new(schema),
   }
 }
 
@@ -77,7 +77,7 @@ pub fn Plan.checkpoint(self) -> Checkpoint {
 }
 
 pub fn Plan.roll_back(edit self, to: Checkpoint) {
-  while @dequeue() is not none {}
+  while @queue.pop() is not none {}
   for undo in reverse @journal[to.journal_size..] {
     match undo {
       :flip(slot) => @boxes[slot] = not @boxes[slot]
@@ -105,8 +105,8 @@ fn Plan.toggle(edit self, id: SlotId) {
 fn Plan.rank_below(edit self, inner: NodeId, outer: NodeId) -> Bool {
   schema = @workload.schema
   @lower(inner, @ranks[outer] - 1)
-  while not @is_queued[outer] {
-    node = @dequeue() else return true
+  while not @queue.is_queued[outer] {
+    node = @queue.pop() else return true
     for slot in schema.nodes[node].slots {
       if not @boxes[slot] and schema.is_embedded(slot) {
         @lower(schema.slots[slot].target, @ranks[node] - 1)
@@ -121,13 +121,13 @@ fn Plan.lower(edit self, node: NodeId, rank: Int) {
   if @ranks[node] <= rank { return }
 
   // The old ranks are still a valid order, so going down those visits each type just once.
-  @enqueue(node, priority: -@ranks[node])
+  @queue.push(node, priority: -@ranks[node])
   @journal.push(:rank(node, @ranks[node]))
   @ranks[node] = rank
 }
 
 fn Plan.lay_out_queued(edit self) {
-  while @dequeue() is some(node) {
+  while @queue.pop() is some(node) {
     previous = @layouts[node]
     current = @workload.lay_out(node, @boxes, @layouts)
     if current == previous { continue }
@@ -144,17 +144,5 @@ fn Plan.lay_out_queued(edit self) {
 
 fn Plan.enqueue_owner(edit self, slot: SlotId) {
   owner = @workload.schema.slots[slot].owner
-  @enqueue(owner, priority: @ranks[owner])
-}
-
-fn Plan.enqueue(edit self, node: NodeId, priority: Int) {
-  if @is_queued[node] { return }
-  @is_queued[node] = true
-  @queue.push((priority, node), (a, b) => a.0 < b.0)
-}
-
-fn Plan.dequeue(edit self) -> NodeId? {
-  (_, node) = try @queue.pop((a, b) => a.0 < b.0)
-  @is_queued[node] = false
-  node
+  @queue.push(owner, priority: @ranks[owner])
 }
