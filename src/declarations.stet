@@ -1,7 +1,7 @@
 // Reads type declarations, which are written much as in Rust.
 import scan { Scanner }
 import ./attributes { Attribute }
-import ./schema { Mark, Node, NodeId, Prefix, Scalar, Schema, Shape, Slot, SlotId, Visibility }
+import ./schema { Mark, Node, NodeId, Scalar, Schema, Shape, Slot, SlotId, Spelling, Visibility }
 import ./tokens { expect_name, is_at_name, name_bytes, next_item, next_offset }
 
 // `mentions` has each type's node from the moment that it's named, which may be before its
@@ -45,7 +45,7 @@ fn is_built_in(name: Str) -> Bool {
 // Each attribute is refused as soon as it's known that this type isn't its home.
 fn Parser.declaration(edit self) {
   written = attributes.eat_before_type(edit @input)
-  prefix = Prefix { attributes: texts(written), visibility: @visibility() }
+  spelling = Spelling { attributes: texts(written), visibility: @visibility() }
   is_struct = @input.eat_keyword("struct", name_bytes)
   if not is_struct {
     attributes.refuse(@input, written, home: :structs)
@@ -65,7 +65,7 @@ fn Parser.declaration(edit self) {
   @schema.types[name] = node
   @schema.nodes[node].is_repr_c = written.any(attribute => attribute.effect is :repr_c)
   @schema.nodes[node].derives_copy = written.any(attribute => attribute.effect is :derives_copy)
-  @keep_prefix(name, prefix)
+  @schema.node_spellings[node] = spelling
   if is_struct { @fields(node, name, is_variant: false) } else { @variants(node, name) }
   if not @is_only_a_tag(@schema.nodes[node]) {
     attributes.refuse(@input, written, home: :tag_only_enums)
@@ -82,11 +82,6 @@ fn Parser.is_only_a_tag(self, node: Node) -> Bool {
     variant = @schema.slots[id]
     variant.mark is not :boxed and @schema.nodes[variant.target].slots.is_empty()
   })
-}
-
-// Reads the attributes of a variant or a field.
-fn Parser.member_prefix(edit self) -> Prefix {
-  Prefix { attributes: texts(attributes.eat_before_member(edit @input)) }
 }
 
 // As with a mark, `pub` is left to be a name unless something that it could apply to follows.
@@ -119,15 +114,15 @@ fn Parser.variants(edit self, owner: NodeId, owner_path: Str) {
 }
 
 fn Parser.variant(edit self, owner: NodeId, owner_path: Str) {
-  prefix = @member_prefix()
+  written = attributes.eat_before_member(edit @input)
   start = next_offset(edit @input)
   var mark: Mark = :unmarked
   if @eat_mark("inline") { mark = :inline } else if @eat_mark("box") { mark = :boxed }
 
   name = expect_name(edit @input, "a variant")
   path = @new_path(owner_path, name, start)
-  @keep_prefix(path, prefix)
   payload = @add_node(:record, name)
+  @schema.node_spellings[payload].attributes = texts(written)
   @fields(payload, path, is_variant: true)
 
   // Only the name after it tells `pub(crate)` from a variant that's named `pub`.
@@ -150,15 +145,15 @@ fn Parser.variant(edit self, owner: NodeId, owner_path: Str) {
 fn Parser.fields(edit self, owner: NodeId, owner_path: Str, is_variant: Bool) {
   is_tuple = @input.eat_token("(")
   if not is_tuple and not @input.eat_token("\{") { return }
-  @schema.nodes[owner].has_brackets = true
+  @schema.node_spellings[owner].has_brackets = true
   if is_tuple { @schema.nodes[owner].shape = :tuple }
 
   var count = 0
   while next_item(edit @input, if is_tuple { ")" } else { "}" }, is_first: count == 0) {
-    var prefix = @member_prefix()
+    written = attributes.eat_before_member(edit @input)
     start = next_offset(edit @input)
-    prefix.visibility = @visibility()
-    if is_variant and prefix.visibility is not :private {
+    visibility = @visibility()
+    if is_variant and visibility is not :private {
       fail @input.error_at(start, "a variant's field can't be `pub`")
     }
 
@@ -166,8 +161,8 @@ fn Parser.fields(edit self, owner: NodeId, owner_path: Str, is_variant: Bool) {
     name: Text = if is_tuple { "{count}" } else { expect_name(edit @input, "a field") }
     if not is_tuple { @input.expect_token(":") }
     path = @new_path(owner_path, name, start)
-    @keep_prefix(path, prefix)
-    @slot(Place { owner, name, path, mark })
+    field = @slot(Place { owner, name, path, mark })
+    @schema.slot_spellings[field] = Spelling { attributes: texts(written), visibility }
     count += 1
   }
 }
@@ -182,7 +177,7 @@ fn Parser.eat_mark(edit self, word: Str) -> Bool {
 }
 
 // Reads the type that a place holds, with or without a Box around it.
-fn Parser.slot(edit self, place: Place) {
+fn Parser.slot(edit self, place: Place) -> ignorable SlotId {
   max_depth 256
 
   start = next_offset(edit @input)
@@ -232,7 +227,7 @@ fn Parser.array(edit self, path: Str, mark: Mark) -> NodeId {
   digits = @input.eat_word(name_bytes)
   length = parse_length(digits) else fail @input.error_at(start, "expected a length from 0 to 2^56")
   @schema.nodes[owner].shape = :array(length)
-  @schema.nodes[owner].written_length = digits
+  @schema.node_spellings[owner].length = digits
   @input.expect_token("]")
   owner
 }
@@ -246,10 +241,6 @@ fn Parser.new_path(edit self, owner_path: Str, name: Str, offset: Size) -> Text 
   path
 }
 
-fn Parser.keep_prefix(edit self, path: Str, take prefix: Prefix) {
-  if prefix != (Prefix {}) { @schema.prefixes[path] = prefix }
-}
-
 // The node is an empty record until its declaration is read.
 fn Parser.named_node(edit self, name: Str, offset: Size) -> NodeId {
   if @mentions.get(name) is some(mention) { return mention.node }
@@ -260,11 +251,14 @@ fn Parser.named_node(edit self, name: Str, offset: Size) -> NodeId {
 
 fn Parser.add_node(edit self, shape: Shape, name: Str = "") -> NodeId {
   @schema.nodes.push(Node { name, shape })
+  @schema.node_spellings.push(Spelling {})
   NodeId.at(@schema.nodes, @schema.nodes.size - 1)
 }
 
-fn Parser.add_slot(edit self, take slot: Slot) {
-  owner = slot.owner
+fn Parser.add_slot(edit self, take slot: Slot) -> ignorable SlotId {
+  id = SlotId(@schema.slots.size)
+  @schema.nodes[slot.owner].slots.push(id)
   @schema.slots.push(slot)
-  @schema.nodes[owner].slots.push(SlotId.at(@schema.slots, @schema.slots.size - 1))
+  @schema.slot_spellings.push(Spelling {})
+  id
 }

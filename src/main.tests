@@ -5,7 +5,7 @@ import ./command { outcome_of, refusal }
 import ./helpers { baseline, boxed_paths, load_world }
 import ./model { World }
 import ./model_report
-import ./schema { Prefix }
+import ./schema { Spelling }
 import ./worlds { each_world, random_boxes, with_prefixes }
 
 const types = """
@@ -92,6 +92,34 @@ test "every number that's printed is the model's, for the declarations that are 
   })
 }
 
+fn without_prefixes(take schema: Schema) -> Schema {
+  var plain = schema
+  for edit spelling in plain.node_spellings.items {
+    spelling = Spelling { ..spelling, attributes: [], visibility: :private }
+  }
+
+  for edit spelling in plain.slot_spellings.items {
+    spelling = Spelling { ..spelling, attributes: [], visibility: :private }
+  }
+
+  plain
+}
+
+fn spellings_by_path(schema: Schema) -> Map<Text, Spelling> {
+  var found = Map<Text, Spelling>()
+  for name, id in schema.types { found[name] = schema.node_spellings[id] }
+  for id: SlotId, slot in schema.slots {
+    is_variant = schema.nodes[slot.owner].shape is :choice
+    found[slot.path] = if is_variant {
+      schema.node_spellings[slot.target]
+    } else {
+      schema.slot_spellings[id]
+    }
+  }
+
+  found
+}
+
 test "attributes and visibilities change no advice, and come back where they were" (seed: u32)
     with scenarios {
   plain = each_world(seed)
@@ -106,15 +134,15 @@ test "attributes and visibilities change no advice, and come back where they wer
     if outcome.exit_code != 0 { return }
 
     revised = declarations.parse(outcome.stdout)
-    expect Schema { ..revised, prefixes: Map() }
-      == Schema { ..declarations.parse(without.stdout), prefixes: Map() }
+    expect without_prefixes(revised) == without_prefixes(declarations.parse(without.stdout))
 
+    spellings = spellings_by_path(revised)
     for item in world.places() {
-      prefix = revised.prefixes.get(item.path) else Prefix {}
+      spelling = spellings.get(item.path) else panic("every place has a spelling")
       mark: List<Text> = if item.is_repr_c { ["#[repr(C)]"] } else { [] }
       derive: List<Text> = if item.derives_copy { ["#[derive(Copy)]"] } else { [] }
-      expect prefix.attributes == mark + derive + item.attributes
-      expect prefix.visibility.printed == item.visibility
+      expect spelling.attributes == mark + derive + item.attributes
+      expect spelling.visibility.printed == item.visibility
     }
   })
 }

@@ -1,5 +1,5 @@
 // Writes declarations back out, with a given choice of boxes.
-import ./schema { Boxes, Node, Schema, SlotId }
+import ./schema { Boxes, Node, NodeId, Schema, SlotId, Spelling }
 
 type Printer { schema: read Schema, boxes: read Boxes }
 
@@ -7,49 +7,53 @@ const next_line_in_block = "\n  "
 
 pub fn declarations_text(schema: Schema, boxes: Boxes) -> Text {
   printer = Printer { schema, boxes }
-  schema.types.map((_, id) => printer.declaration(schema.nodes[id])).join("\n")
+  schema.types.map((_, id) => "{printer.declaration(id)}\n").join("\n")
 }
 
-fn Printer.declaration(self, node: Node) -> Text {
-  prefix = @prefix(node.name, "\n")
+fn Printer.declaration(self, id: NodeId) -> Text {
+  node = @schema.nodes[id]
+  before = prefix(@schema.node_spellings[id], "\n")
   if node.shape is :choice {
-    return block("{prefix}enum {node.name}", node.slots.map(id => @variant(id)))
+    return "{before}enum {node.name}{block(node.slots.map(slot => @variant(slot)))}"
   }
 
-  heading = "{prefix}struct {node.name}"
-  fields = @fields(node, if node.shape is :tuple { " " } else { next_line_in_block })
-  if not node.has_brackets { return "{heading};\n" }
-  if node.shape is :tuple { return "{heading}({fields.join(", ")});\n" }
-  if fields.is_empty() { "{heading} \{}\n" } else { block(heading, fields) }
-}
-
-fn block(heading: Str, items: [Text]) -> Text {
-  lines = items.map(item => "  {item},\n")
-  "{heading} \{\n{lines.join("")}}\n"
+  body = @body(id, is_variant: false)
+  "{before}struct {node.name}{body}{if body.ends_with("}") { "" } else { ";" }}"
 }
 
 fn Printer.variant(self, id: SlotId) -> Text {
-  payload = @schema.nodes[@schema.slots[id].target]
-  prefix = @prefix(@schema.slots[id].path, next_line_in_block)
-  heading = "{prefix}{if @boxes[id] { "box " } else { @inline_mark(id) }}{payload.name}"
-  fields = @fields(payload, " ").join(", ")
-  if not payload.has_brackets { return heading }
-  if payload.shape is :tuple { return "{heading}({fields})" }
-  if fields.is_empty() { "{heading} \{}" } else { "{heading} \{ {fields} }" }
+  payload = @schema.slots[id].target
+  before = prefix(@schema.node_spellings[payload], next_line_in_block)
+  mark = if @boxes[id] { "box " } else { @inline_mark(id) }
+  "{before}{mark}{@schema.nodes[payload].name}{@body(payload, is_variant: true)}"
+}
+
+// What follows the name of a struct or a variant. Only a struct's named fields get a line each.
+fn Printer.body(self, id: NodeId, is_variant: Bool) -> Text {
+  node = @schema.nodes[id]
+  if not @schema.node_spellings[id].has_brackets { return "" }
+  if node.shape is :tuple { return "({@fields(node, " ").join(", ")})" }
+  if node.slots.is_empty() { return " \{}" }
+  if is_variant { return " \{ {@fields(node, " ").join(", ")} }" }
+  block(@fields(node, next_line_in_block))
+}
+
+fn block(items: [Text]) -> Text {
+  lines = items.map(item => "  {item},\n")
+  " \{\n{lines.join("")}}"
 }
 
 fn Printer.fields(self, node: Node, after_attribute: Str) -> List<Text> {
   node.slots.map(id => {
     label = if node.shape is :tuple { "" } else { "{@schema.slots[id].name}: " }
-    prefix = @prefix(@schema.slots[id].path, after_attribute)
-    "{prefix}{@inline_mark(id)}{label}{@slot_type(id)}"
+    before = prefix(@schema.slot_spellings[id], after_attribute)
+    "{before}{@inline_mark(id)}{label}{@slot_type(id)}"
   })
 }
 
-fn Printer.prefix(self, path: Str, after_attribute: Str) -> Text {
-  prefix = @schema.prefixes.get(path) else return ""
-  prefix.attributes.map(attribute => "{attribute}{after_attribute}").join("")
-    + prefix.visibility.printed
+fn prefix(spelling: Spelling, after_attribute: Str) -> Text {
+  spelling.attributes.map(attribute => "{attribute}{after_attribute}").join("")
+    + spelling.visibility.printed
 }
 
 fn Printer.inline_mark(self, id: SlotId) -> Str {
@@ -57,13 +61,14 @@ fn Printer.inline_mark(self, id: SlotId) -> Str {
 }
 
 fn Printer.slot_type(self, id: SlotId) -> Text {
-  node = @schema.nodes[@schema.slots[id].target]
+  target = @schema.slots[id].target
+  node = @schema.nodes[target]
   text: Text = match node.shape {
     :scalar(scalar) => scalar.name
     :string => "String"
     :record | :tuple | :choice => node.name
     :option => "Option<{@slot_type(node.slots[0])}>"
-    :array(_) => "[{@slot_type(node.slots[0])}; {node.written_length}]"
+    :array(_) => "[{@slot_type(node.slots[0])}; {@schema.node_spellings[target].length}]"
     :vector => "Vec<{@slot_type(node.slots[0])}>"
   }
 

@@ -51,8 +51,6 @@ pub data Node {
   slots: List<SlotId> = [],
   is_repr_c: Bool = false,
   derives_copy: Bool = false,
-  has_brackets: Bool = false,  // a struct or a variant was written with them, even if they're empty
-  written_length: Text = "",   // an array's, with any leading zeros
 }
 
 // What the declarations say about a slot.
@@ -73,16 +71,22 @@ pub table Visibility | printed: Str {
   in_super           | "pub(super) "
 }
 
-// What stands before a type, a variant or a field only to be printed back.
-pub data Prefix { attributes: List<Text> = [], visibility: Visibility = :private }
+// How a node or a slot was written, which is kept only to be printed back. A type or a variant has
+// its attributes on its node, and a field on its slot.
+pub data Spelling {
+  attributes: List<Text> = [],
+  visibility: Visibility = :private,
+  has_brackets: Bool = false,  // a struct or a variant was written with them, even if they're empty
+  length: Text = "",           // an array's, with any leading zeros
+}
 
-// `types` has the declared types, in the order of their declarations. `prefixes` has those that
-// aren't empty, by a type's name or a slot's path.
+// `types` has the declared types, in the order of their declarations.
 pub data Schema {
   nodes: List<Node> = [],
   slots: List<Slot> = [],
   types: Map<Text, NodeId> = Map(),
-  prefixes: Map<Text, Prefix> = Map(),
+  node_spellings: SideTable<NodeId, Spelling> = SideTable.new(),
+  slot_spellings: SideTable<SlotId, Spelling> = SideTable.new(),
 }
 
 pub fn Schema.declared_boxes(self) -> Boxes { Boxes.filled_by(@slots, slot => slot.mark is :boxed) }
