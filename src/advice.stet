@@ -27,7 +27,6 @@ pub data Advice {
 pub data ImpossibleMarks { groups: List<List<SlotId>> }
 
 pub fn advise(workload: Workload) -> Advice {
-  claim if succeeds { respects_marks(workload.schema, result.boxes) }
   claim if succeeds { rules.keeps_marks(workload.schema, result.boxes) }
   claim if succeeds { result.after == workload.measure(result.boxes) }
   claim if succeeds { result.after.bytes <= result.before.bytes }
@@ -60,7 +59,6 @@ pub fn advise(workload: Workload) -> Advice {
   after = workload.measure(plan.boxes) catch _ { panic("the search left a type without a size") }
   if after.bytes != plan.score.bytes { panic("the search lost track of the total") }
   if after.bytes > before.bytes { panic("the search raised the total") }
-  if not respects_marks(workload.schema, plan.boxes) { panic("the search boxed an inline field") }
   if not keeps_written_marks(workload.schema, plan.boxes) { panic("a box moved an inline field") }
   Advice { boxes: plan.boxes, reasons, baseline, cycle_boxes, before, after }
 }
@@ -78,17 +76,6 @@ fn count_added(schema: Schema, baseline: Boxes) -> Int {
   }
 
   added
-}
-
-fn respects_marks(schema: Schema, boxes: Boxes) -> Bool {
-  require boxes.items.size == schema.slots.size
-  claim result == every at, slot in schema.slots { not (slot.mark.is_pinned and boxes.items[at]) }
-
-  for at, slot in schema.slots {
-    if slot.mark.is_pinned and boxes.items[at] { return false }
-  }
-
-  true
 }
 
 // Works out for itself how far each mark reaches, since the search trusts the parser for that.

@@ -213,6 +213,16 @@ test "declared boxes never make the advice worse, even where it comes from boxin
   expect_no_harm(world, random_boxes(world, seed))
 }
 
+test "the check of the marks refuses a box on each slot that the parser pins, and no other" (
+  seed: u32,
+) {
+  schema = load_world(random_world(seed, each(Style.all)), Set()).schema
+  for slot in schema.slots {
+    one_box = Boxes.filled_by(schema.slots, other => other.path == slot.path)
+    expect keeps_written_marks(schema, one_box) == not slot.mark.is_pinned
+  }
+}
+
 test "the check of the marks refuses just the boxes that the model does, with no marks implied" (
   seed: u32,
 ) {
