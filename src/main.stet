@@ -11,16 +11,18 @@ import ./report
 import ./samples { Census }
 import ./schema { Schema, SlotId }
 
+const usual = Machine {}
+
 // Decides which fields and variants to box, from type declarations and sample values. It reads
 // the samples from standard input if no file of them is named.
 data Options {
   types: cli.File,
   samples: List<cli.File>,
-  layout: Convention = :c,        // whose rules to lay values out by
-  pointer_size: PointerSize = 8,  // bytes in a pointer, 4 or 8
-  header: u32 = 8,                // bytes that the allocator adds to each block
-  min_block: u32 = 32,            // bytes in the allocator's smallest block
-  granule: Granule = 16,          // each block is a multiple of this many bytes
+  layout: Convention = usual.convention,           // whose rules to lay values out by
+  pointer_size: PointerSize = usual.pointer_size,  // bytes in a pointer, 4 or 8
+  header: u32 = usual.header,                      // bytes that the allocator adds to each block
+  min_block: u32 = usual.min_block,                // bytes in the allocator's smallest block
+  granule: Granule = usual.granule,                // each block is a multiple of this many bytes
 }
 
 Options is cli.Cli { types as "TYPES", samples as "SAMPLES", layout as "--layout" }
