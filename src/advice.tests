@@ -1,5 +1,5 @@
 import ./costs { SizeError }
-import ./helpers { baseline, boxed_paths, load, load_world, starting_boxes }
+import ./helpers { baseline, boxed_paths, boxed_set, boxes_at, load, load_world, starting_boxes }
 import ./layout { Machine }
 import ./model { World }
 import ./model_by_size
@@ -37,14 +37,14 @@ test "the model agrees with the totals, and with the reason for every box" (seed
   }
 
   advice = advise(workload)
-  boxed = Set.of(boxed_paths(workload, advice.boxes))
+  boxed = boxed_set(workload, advice.boxes)
   expect world.has_sizes(boxed) and free.has_all(boxed)
 
   usage = world.usage(boxed)
   expect advice.after.bytes == usage.bytes and advice.after.hops == usage.hops
   expect (advice.cycle_boxes == 0) == world.is_finite(declared)
   if advice.cycle_boxes == 0 { expect advice.before.bytes == world.usage(declared).bytes }
-  before = world.usage(Set.of(boxed_paths(workload, advice.baseline)))
+  before = world.usage(boxed_set(workload, advice.baseline))
   expect advice.before.bytes == before.bytes and advice.before.hops == before.hops
 
   expect advice.reasons.size == boxed.size
@@ -74,7 +74,7 @@ test "the comparison is with a box on each name on a cycle, and that never does 
 
   workload = load_world(world, declared)
   advice = advise(workload)
-  expect Set.of(boxed_paths(workload, advice.baseline)) == expected
+  expect boxed_set(workload, advice.baseline) == expected
   expect advice.after.bytes <= advice.before.bytes == world.usage(expected).bytes
 }
 
@@ -109,7 +109,7 @@ test "the advice is as good as a box on each name where the search alone isn't, 
 
 fn advised_boxes(world: World, declared: Set<Text>) -> Set<Text> {
   workload = load_world(world, declared)
-  Set.of(boxed_paths(workload, advise(workload).boxes))
+  boxed_set(workload, advise(workload).boxes)
 }
 
 test "an unsampled box goes only if putting it back would take more memory, or not fit" (
@@ -218,7 +218,7 @@ test "the check of the marks refuses a box on each slot that the parser pins, an
 ) {
   schema = load_world(random_world(seed, each(Style.all)), Set()).schema
   for slot in schema.slots {
-    one_box = Boxes.filled_by(schema.slots, other => other.path == slot.path)
+    one_box = boxes_at(schema, Set.of([slot.path]))
     expect keeps_written_marks(schema, one_box) == not slot.mark.is_pinned
   }
 }
@@ -234,7 +234,7 @@ test "the check of the marks refuses just the boxes that the model does, with no
   }
 
   for slot in schema.slots {
-    one_box = Boxes.filled_by(schema.slots, other => other.path == slot.path)
+    one_box = boxes_at(schema, Set.of([slot.path]))
     expect keeps_written_marks(schema, one_box) == free.has(slot.path)
   }
 }

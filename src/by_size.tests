@@ -1,6 +1,6 @@
 import server/scenarios
 import ./command { expect_report }
-import ./helpers { baseline, boxed_paths, load, load_world }
+import ./helpers { baseline, boxed_set, boxes_for, declared_plan, load_world }
 import ./model { World }
 import ./model_by_size
 import ./worlds { each_world, nested_world, random_boxes }
@@ -8,8 +8,8 @@ import ./worlds { each_world, nested_world, random_boxes }
 // What the samples take with the best limits, by the model.
 fn best_bytes(world: World, before: Set<Text>) -> i128 {
   workload = load_world(world, before)
-  boxes = best_boxes(Plan.new(workload, workload.schema.declared_boxes()))
-  boxed = Set.of(boxed_paths(workload, boxes))
+  boxes = best_boxes(declared_plan(workload))
+  boxed = boxed_set(workload, boxes)
   expect boxed.has_all(before) and Set.of(world.free_paths()).has_all(boxed)
   expect world.has_sizes(boxed)
   world.usage(boxed).bytes
@@ -30,33 +30,30 @@ test "each family of types gets its own best limit" (seed: u32) {
     == families.sum(samples => model_by_size.least_bytes(World { ..world, samples }, Set()))
 }
 
-fn best_paths(types: Str, values: Str) -> List<Text> {
-  workload = load(types, values)
-  boxed_paths(workload, best_boxes(Plan.new(workload, workload.schema.declared_boxes())))
-}
-
 test "types get their own limits though they share a small type, or a Vec or a box holds them" {
   // X needs a limit below 32, and Y one above 40.
   types = `enum Id { Id(u32), Unknown } struct Both(Vec<X>, Box<Y>)`
     + `enum X { A(Id), B([Id; 4]) } enum Y { A(Id, [u64; 4]), B([Id; 9]) }`
-  expect best_paths(types, "X = A(Id(1)) Y = A(Id(1), [1, 2, 3, 4])") == ["Both.1", "X.B", "Y.B"]
+  expect boxes_for(:boxed_by_size, types, "X = A(Id(1)) Y = A(Id(1), [1, 2, 3, 4])")
+    == ["Both.1", "X.B", "Y.B"]
 }
 
 test "a variant goes back inline once a lower limit has shrunk it" {
   types = `enum Outer { A(Inner) } enum Inner { A, B([u64; 8]) }`
-  expect best_paths(types, "Outer = A(A)") == ["Inner.B"]
+  expect boxes_for(:boxed_by_size, types, "Outer = A(A)") == ["Inner.B"]
 }
 
 test "a limit that leaves a type too large is passed over, but lower ones are still tried" {
   // E takes 19 bytes, and then 24 with a box on C, which S has no room for. One on B too gives 16.
   types = "enum E \{ A, B([u8; 17]), C([u8; 18]) } struct S([E; {(1 << 56) / 20}])"
-  expect best_paths(types, "E = A") == ["E.B", "E.C"]
+  expect boxes_for(:boxed_by_size, types, "E = A") == ["E.B", "E.C"]
 }
 
 test "a type that's too large at the lowest limit doesn't hold back unrelated ones" {
   crowded = "enum E \{ A, B([u8; 9]) } struct S([E; {(1 << 56) / 10}])"
   plain = "struct T(Option<[u8; 99]>)"
-  expect best_paths(each(crowded + plain, plain + crowded), "T = T(None)") == ["T.0.Some"]
+  expect boxes_for(:boxed_by_size, each(crowded + plain, plain + crowded), "T = T(None)")
+    == ["T.0.Some"]
 }
 
 test "the bulky variants of two enums inside another are all boxed" with scenarios {

@@ -1,12 +1,6 @@
-import ./helpers { load, load_world }
+import ./helpers { as_declared, first_size, load, load_world }
 import ./model { Primitive }
 import ./worlds { each_world, random_boxes }
-
-fn as_declared(workload: Workload) -> Measurement {
-  workload.measure(workload.schema.declared_boxes())
-}
-
-fn first_size(types: Str) -> Int { as_declared(load(types)).layouts.items[0].size }
 
 test "types have C's sizes" {
   expect first_size("struct S(u8, u64, u8)") == 24

@@ -1,17 +1,11 @@
 import ./declarations
-import ./helpers { boxed_paths, load, load_world }
-import ./layout { Convention, Machine }
+import ./helpers { boxed_set, boxes_for, load_world }
 import ./model { World }
 import ./worlds { each_world, random_boxes }
 
 fn impossible(types: Str) -> List<Text> {
   schema = declarations.parse(types)
   impossible_marks(schema).map(group => group.map(id => schema.slots[id].path).join(" "))
-}
-
-fn boxes_for(types: Str, values: Str = "", convention: Convention = :c) -> List<Text> {
-  workload = load(types, values, Machine { convention })
-  boxed_paths(workload, break_cycles(workload, workload.schema.declared_boxes()).boxes)
 }
 
 test "only the marks on an unbreakable cycle are impossible" {
@@ -26,38 +20,45 @@ test "only the marks on an unbreakable cycle are impossible" {
 
 test "a cycle is broken once, at its rarest slot" {
   types = "struct A(Option<B>) struct B(Option<A>)"
-  expect boxes_for(types, "A = A(Some(B(None)))") == ["B.0.Some"]
-  expect boxes_for(types, "B = B(Some(A(None)))") == ["A.0.Some"]
+  expect boxes_for(:cycles_broken, types, "A = A(Some(B(None)))") == ["B.0.Some"]
+  expect boxes_for(:cycles_broken, types, "B = B(Some(A(None)))") == ["A.0.Some"]
 }
 
 test "a cycle through an empty array gets no box that makes a type too large" {
   most = 1 << 56
-  expect boxes_for("struct A([[A; 0]; {most}])") == ["A.0[][]"]
-  expect boxes_for("struct A([Option<A>; 0]) struct B([A; {most}])") == ["A.0[].Some"]
-  expect boxes_for("struct A(inline [B; 0]) struct B([A; {most}])") == ["B.0"]
-  expect boxes_for("struct A(inline [B; 0]) struct B([A; 0]) struct C([B; {most}])") == ["B.0[]"]
+  expect boxes_for(:cycles_broken, "struct A([[A; 0]; {most}])") == ["A.0[][]"]
+  expect boxes_for(:cycles_broken, "struct A([Option<A>; 0]) struct B([A; {most}])")
+    == ["A.0[].Some"]
+  expect boxes_for(:cycles_broken, "struct A(inline [B; 0]) struct B([A; {most}])") == ["B.0"]
+  expect boxes_for(:cycles_broken, "struct A(inline [B; 0]) struct B([A; 0]) struct C([B; {most}])")
+    == ["B.0[]"]
 
   // Here a box on the cycle is also what keeps the huge array within the limit.
-  expect boxes_for("struct A([B; {most / 8}]) struct B(A, A)").has("A.0[]")
-  expect boxes_for("struct A([B; {most / 8}]) struct B([A; 0], Box<u8>, Box<u8>)").has("A.0[]")
-  expect boxes_for("struct A([B; 0], u128, u128) struct B([A; {most / 8}])") == ["B.0[]"]
+  expect boxes_for(:cycles_broken, "struct A([B; {most / 8}]) struct B(A, A)").has("A.0[]")
+  expect boxes_for(:cycles_broken, "struct A([B; {most / 8}]) struct B([A; 0], Box<u8>, Box<u8>)")
+    .has("A.0[]")
+  expect boxes_for(:cycles_broken, "struct A([B; 0], u128, u128) struct B([A; {most / 8}])")
+    == ["B.0[]"]
 }
 
 test "under Rust's layout, a cycle's box goes on a variant's only field, and inside an Option" {
-  expect boxes_for(`enum E { End, Next(E) }`, convention: :rust) == ["E.Next.0"]
-  expect boxes_for("struct N(Option<N>)", convention: :rust) == ["N.0.Some"]
+  expect boxes_for(:cycles_broken, `enum E { End, Next(E) }`, convention: :rust) == ["E.Next.0"]
+  expect boxes_for(:cycles_broken, "struct N(Option<N>)", convention: :rust) == ["N.0.Some"]
 }
 
 test "under Rust's layout, an enum of one variant may be empty too" {
-  expect boxes_for("enum A \{ V([B; 0]) } struct B([A; {1 << 56}])", convention: :rust)
-    == ["A.V.0[]"]
+  expect boxes_for(
+    :cycles_broken,
+    "enum A \{ V([B; 0]) } struct B([A; {1 << 56}])",
+    convention: :rust,
+  ) == ["A.V.0[]"]
 }
 
 test "types aren't too large if a box on each name lets a tag hide" {
   // An Option of S takes 32 bytes if its tag can hide in the bool, and 48 if E.B is boxed.
   types =
     `enum E { A, B(bool, E) } struct S(u128, E)` + "struct Huge([Option<S>; {(1 << 56) / 32}])"
-  expect boxes_for(types, convention: :rust) == ["E.B.1"]
+  expect boxes_for(:cycles_broken, types, convention: :rust) == ["E.B.1"]
 }
 
 test "a box isn't needed for the size limit, if inlining a later one makes room" {
@@ -65,12 +66,13 @@ test "a box isn't needed for the size limit, if inlining a later one makes room"
   types = `struct F(X) struct X(inline u64, inline E) struct G(inline E, inline F)`
     + `enum E { A, B(bool, Option<G>) } struct S(u128, E)`
     + "struct Huge(F, Option<S>, [u8; {(1 << 56) - 56}])"
-  expect boxes_for(types, "F = F(X(1, A)) F = F(X(1, B(true, None)))", :rust) == ["E.B.1.Some"]
+  expect boxes_for(:cycles_broken, types, "F = F(X(1, A)) F = F(X(1, B(true, None)))", :rust)
+    == ["E.B.1.Some"]
 }
 
 test "declared boxes and inline marks are left alone" {
-  expect boxes_for("struct A(Box<B>, Box<u8>) struct B(A)") == ["A.0", "A.1"]
-  expect boxes_for("struct A(B) struct B(inline A)") == ["A.0"]
+  expect boxes_for(:cycles_broken, "struct A(Box<B>, Box<u8>) struct B(A)") == ["A.0", "A.1"]
+  expect boxes_for(:cycles_broken, "struct A(B) struct B(inline A)") == ["A.0"]
 }
 
 // Whether no boxes on the cycles, if there are any, would let every type fit. It tries each choice
@@ -104,7 +106,7 @@ test "the types come out finite, unless no boxes that respect the marks could do
     return
   }
 
-  boxed = Set.of(boxed_paths(workload, plan.boxes))
+  boxed = boxed_set(workload, plan.boxes)
   expect world.has_sizes(boxed) and Set.of(world.free_paths()).has_all(boxed)
   expect (boxed == declared) == world.is_finite(declared)
 

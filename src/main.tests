@@ -2,7 +2,7 @@
 import tasks
 import server/scenarios { CommandResult, run_command, start_command, write_file }
 import ./command { outcome_of, refusal }
-import ./helpers { baseline, boxed_paths, load_world }
+import ./helpers { baseline, boxed_set, load_world }
 import ./model { World }
 import ./model_report
 import ./schema { Spelling }
@@ -87,7 +87,7 @@ test "every number that's printed is the model's, for the declarations that are 
   with_tool(() => {
     outcome = run_on(world, declared)
     expect outcome.exit_code == 0 and outcome.stderr == ""
-    advised = Set.of(boxed_paths(workload, declarations.parse(outcome.stdout).declared_boxes()))
+    advised = boxed_set(workload, declarations.parse(outcome.stdout).declared_boxes())
     expect comments(outcome.stdout) == model_report.comments(world, declared, before, advised)
   })
 }

@@ -1,12 +1,12 @@
 import random
 import ./costs { SizeError }
-import ./helpers { load, load_world }
+import ./helpers { declared_plan, load, load_world }
 import ./layout { Machine }
 import ./worlds { each_world }
 
 fn flip_first(types: Str) -> Refusal? {
   workload = load(types)
-  var plan = Plan.new(workload, workload.schema.declared_boxes())
+  var plan = declared_plan(workload)
   refusal = plan.flip(SlotId.at(workload.schema.slots, 0))
   expect_up_to_date(plan)
   expect (refusal is none) == (plan.boxes != workload.schema.declared_boxes())
@@ -42,7 +42,7 @@ test "a move that empties a type takes away the hops to it" {
     "S = S(A(U), [A(U)])",
     Machine { convention: :rust },
   )
-  var plan = Plan.new(workload, workload.schema.declared_boxes())
+  var plan = declared_plan(workload)
   for hops in [0, 2] {
     expect plan.flip(SlotId.at(workload.schema.slots, 0)) is none
     expect plan.score.hops == hops
@@ -57,7 +57,7 @@ test "after any moves and rollbacks, a plan agrees with one made from scratch" (
   schema = workload.schema
   if schema.slots.is_empty() or not world.has_sizes(all_boxed) { return }
 
-  var rng = random.new(seed), plan = Plan.new(workload, workload.schema.declared_boxes())
+  var rng = random.new(seed), plan = declared_plan(workload)
   var saved = plan.checkpoint(), saved_boxes = plan.boxes
   for _ in 0..60 {
     id = SlotId.at(schema.slots, rng.below(schema.slots.size))

@@ -1,6 +1,7 @@
 import server/scenarios
 import ./command { expect_report }
 import ./declarations
+import ./helpers { boxes_at }
 import ./worlds { Style, random_boxes, random_world, types_text, with_prefixes, with_spellings }
 
 // A comma after the last item and a semicolon after a declaration count as spacing.
@@ -13,7 +14,7 @@ test "only the boxes and the spacing differ from what was written" (seed: u32) {
   world = with_spellings(with_prefixes(random_world(seed, each(Style.all)), seed), seed)
   schema = declarations.parse(types_text(world, random_boxes(world, seed)))
   advised = random_boxes(world, Int(seed) + 1)
-  boxes = Boxes.filled_by(schema.slots, slot => advised.has(slot.path))
+  boxes = boxes_at(schema, advised)
   expect without_spacing(declarations_text(schema, boxes))
     == without_spacing(types_text(world, advised))
 }

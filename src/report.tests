@@ -1,7 +1,7 @@
 import server/scenarios
 import ./command { expect_report }
 import ./declarations
-import ./helpers { boxed_paths, load, load_world, starting_boxes }
+import ./helpers { boxed_set, load, load_world, starting_boxes }
 import ./model { World }
 import ./worlds { Style, each_world, nested_world, random_boxes, random_world }
 
@@ -36,7 +36,7 @@ fn expect_final_advice(world: World, seed: Int) {
   workload = load_world(world, random_boxes(world, seed))
   if starting_boxes(workload) is none { return }
   advised = advice.advise(workload)
-  revised = load_world(world, Set.of(boxed_paths(workload, advised.boxes)))
+  revised = load_world(world, boxed_set(workload, advised.boxes))
   expect declarations.parse(report_text(workload, advised)) == revised.schema
   expect advice.advise(revised).boxes == advised.boxes
 }

@@ -2,62 +2,60 @@ import random
 import server/scenarios
 import ./command { expect_report }
 import ./costs { SizeError }
-import ./helpers { load, load_world }
+import ./helpers { as_declared, first_layout, first_size, load_world }
 import ./model { World }
 import ./worlds { Style, random_boxes, random_world }
 
-fn first_layout(types: Str, pointer_size: layout.PointerSize = 8) -> Layout {
-  workload = load(types, machine: Machine { pointer_size, convention: :rust })
-  workload.measure(workload.schema.declared_boxes()).layouts.items[0]
-}
-
-fn first_size(types: Str) -> Int { first_layout(types).size }
+const rust = Machine { convention: :rust }
 
 test "a struct has no gaps between its fields, unless it has to keep their order" {
-  expect first_size("struct S(u8, u64, u8)") == 16
-  expect first_size("#[repr(C)] struct S(u8, u64, u8)") == 24
-  expect first_size("#[repr(C)] struct S(u8, T, u8) struct T(u8, u64, u8)") == 32
-  expect first_size("struct O(Option<S>) #[repr(C)] struct S(u8, u64, bool)") == 24
+  expect first_size("struct S(u8, u64, u8)", :rust) == 16
+  expect first_size("#[repr(C)] struct S(u8, u64, u8)", :rust) == 24
+  expect first_size("#[repr(C)] struct S(u8, T, u8) struct T(u8, u64, u8)", :rust) == 32
+  expect first_size("struct O(Option<S>) #[repr(C)] struct S(u8, u64, bool)", :rust) == 24
 }
 
 test "a tag may use a variant's padding, but not a field's" {
-  expect first_size(`enum E { A, B(u32, u8) }`) == 8
-  expect first_size(`enum E { A, B(S) } struct S(u32, u8)`) == 12
-  expect first_size("struct O(Option<S>) struct S(u32, u8)") == 12
-  expect first_size(`enum E { Only(u32) }`) == 4
+  expect first_size(`enum E { A, B(u32, u8) }`, :rust) == 8
+  expect first_size(`enum E { A, B(S) } struct S(u32, u8)`, :rust) == 12
+  expect first_size("struct O(Option<S>) struct S(u32, u8)", :rust) == 12
+  expect first_size(`enum E { Only(u32) }`, :rust) == 4
 }
 
 test "a struct has the most spare values of any field, and of equals the narrowest" {
-  expect first_layout("struct S(bool, char, Box<u8>)").spare
+  expect first_layout("struct S(bool, char, Box<u8>)", rust).spare
     == Spare { count: 4_293_853_184, width: 4 }
-  expect first_layout("struct S(char, String)").spare == Spare { count: 1 << 63, width: 8 }
-  expect first_layout("struct S(char, String)", pointer_size: 4).spare.count == 4_293_853_184
-  expect first_layout("struct S([bool; 0], u8)").spare == no_spare
+  expect first_layout("struct S(char, String)", rust).spare == Spare { count: 1 << 63, width: 8 }
+  expect first_layout("struct S(char, String)", Machine { ..rust, pointer_size: 4 }).spare.count
+    == 4_293_853_184
+  expect first_layout("struct S([bool; 0], u8)", rust).spare == no_spare
 
   one_spare = "enum E \{ {List.filled_by(255, at => "V{at}").join(", ")} }"
   fields = each("E, Box<u8>", "Box<u8>, E")
-  expect first_layout("struct S({fields}) {one_spare}").spare == Spare { count: 1, width: 1 }
+  expect first_layout("struct S({fields}) {one_spare}", rust).spare == Spare { count: 1, width: 1 }
 }
 
 test "a tag hides only if there's a spare value for each other variant" {
   (others, size) = each((254, 1), (255, 2), (256, 4))
-  expect first_size("enum E \{ A(bool), {List.filled_by(others, at => "V{at}").join(", ")} }")
-    == size
-  expect first_size("struct S(Option<Option<Box<u8>>>)") == 16
+  expect first_size(
+    "enum E \{ A(bool), {List.filled_by(others, at => "V{at}").join(", ")} }",
+    :rust,
+  ) == size
+  expect first_size("struct S(Option<Option<Box<u8>>>)", :rust) == 16
 }
 
 test "a tag's unused values are spare" {
   (variants, count, width) =
     each((256, 0, 1), (257, 65_279, 2), (65_536, 0, 2), (65_537, 4_294_901_759, 4))
   types = "enum E \{ {List.filled_by(variants, at => "V{at}").join(", ")} }"
-  expect first_layout(types).spare == Spare { count: u64(count), width: u8(width) }
+  expect first_layout(types, rust).spare == Spare { count: u64(count), width: u8(width) }
 }
 
 test "a tag hides only if the other variants leave it room, and that's smaller" {
-  expect first_size(`enum E { A([bool; 4]), B([u8; 3]) }`) == 4
-  expect first_size(`enum E { A([bool; 4]), B([u8; 4]) }`) == 5
-  expect first_size(`enum E { A(String), B([u8; 17]) }`) == 32
-  expect first_layout(`enum E { A(char, u8), B }`).spare == Spare { count: 254, width: 1 }
+  expect first_size(`enum E { A([bool; 4]), B([u8; 3]) }`, :rust) == 4
+  expect first_size(`enum E { A([bool; 4]), B([u8; 4]) }`, :rust) == 5
+  expect first_size(`enum E { A(String), B([u8; 17]) }`, :rust) == 32
+  expect first_layout(`enum E { A(char, u8), B }`, rust).spare == Spare { count: 254, width: 1 }
 }
 
 test "a value may be as large as the limit, even if a tag or C's padding would pass it" {
@@ -70,16 +68,16 @@ test "a value may be as large as the limit, even if a tag or C's padding would p
     ("#[repr(C)] struct S(u8, u16, [u8; {limit - 3}])", false),
   )
   if fits {
-    expect first_layout(types, pointer_size).size == limit
+    expect first_layout(types, Machine { ..rust, pointer_size }).size == limit
   } else {
-    expect first_layout(types, pointer_size) fails SizeError.oversized(_)
+    expect first_layout(types, Machine { ..rust, pointer_size }) fails SizeError.oversized(_)
   }
 }
 
 // The program's sizes for the declared types, or none if it finds one infinite or too large.
 fn sizes(world: World, boxed: Set<Text>) -> List<Size>? {
   workload = load_world(world, boxed)
-  measured = workload.measure(workload.schema.declared_boxes()) catch _ { return none }
+  measured = as_declared(workload) catch _ { return none }
   workload.schema.types.map((_, id) => measured.layouts[id].size)
 }
 
