@@ -1,5 +1,5 @@
 import ./costs { SizeError }
-import ./helpers { baseline, boxed_paths, boxed_set, boxes_at, load, load_world, starting_boxes }
+import ./helpers { boxed_paths, boxed_set, boxes_at, load, load_world, solvable }
 import ./layout { Machine }
 import ./model { World }
 import ./model_by_size
@@ -26,12 +26,12 @@ test "the model agrees with the totals, and with the reason for every box" (seed
   declared = random_boxes(world, seed)
   workload = load_world(world, declared)
   free = Set.of(world.free_paths())
-  if not world.is_finite(free) {
+  if not world.is_possible() {
     expect advise(workload) fails ImpossibleMarks { .. }
     return
   }
 
-  if starting_boxes(workload) is none {
+  if solvable(world, declared) is none {
     expect advise(workload) fails SizeError.oversized(_)
     return
   }
@@ -68,14 +68,11 @@ test "the comparison is with a box on each name on a cycle, and that never does 
   seed: u32,
 ) {
   world = each_world(seed)
-  if not world.is_possible() { return }
-  declared = each(Set<Text>(), random_boxes(world, seed))
-  expected = baseline(world, declared) else return
+  case = solvable(world, each(Set<Text>(), random_boxes(world, seed))) else return
 
-  workload = load_world(world, declared)
-  advice = advise(workload)
-  expect boxed_set(workload, advice.baseline) == expected
-  expect advice.after.bytes <= advice.before.bytes == world.usage(expected).bytes
+  advice = advise(case.workload)
+  expect boxed_set(case.workload, advice.baseline) == case.before
+  expect advice.after.bytes <= advice.before.bytes == world.usage(case.before).bytes
 }
 
 fn added_paths(types: Str) -> List<Text> {
@@ -107,10 +104,7 @@ test "the advice is as good as a box on each name where the search alone isn't, 
   expect advice.after.bytes == 3 * 40 + 7 * 48
 }
 
-fn advised_boxes(world: World, declared: Set<Text>) -> Set<Text> {
-  workload = load_world(world, declared)
-  boxed_set(workload, advise(workload).boxes)
-}
+fn advised_boxes(workload: Workload) -> Set<Text> { boxed_set(workload, advise(workload).boxes) }
 
 test "an unsampled box goes only if putting it back would take more memory, or not fit" (
   seed: u32,
@@ -118,9 +112,9 @@ test "an unsampled box goes only if putting it back would take more memory, or n
   var world = each_world(seed)
   if each(false, true) { world.samples.truncate(2) }  // This leaves most places unsampled.
   declared = random_boxes(world, seed)
-  if not world.is_possible() or starting_boxes(load_world(world, declared)) is none { return }
+  case = solvable(world, declared) else return
 
-  advised = advised_boxes(world, declared)
+  advised = advised_boxes(case.workload)
   for path in declared.difference(advised) {
     restored = advised.union(Set.of([path]))
     if world.value_count(path) == 0 and world.has_sizes(restored) {
@@ -134,9 +128,9 @@ test "under Rust's layout, no variant of one field gets a new box, and no other 
 ) {
   world = World { ..random_world(seed, each(Style.all)), is_rust: true }
   declared = random_boxes(world, seed)
-  if not world.is_possible() or starting_boxes(load_world(world, declared)) is none { return }
+  case = solvable(world, declared) else return
 
-  advised = advised_boxes(world, declared)
+  advised = advised_boxes(case.workload)
   short_variants = world.short_variants()
   expect declared.has_all(advised.intersection(short_variants))
   for path in Set.of(world.free_paths()).difference(short_variants) {
@@ -147,7 +141,7 @@ test "under Rust's layout, no variant of one field gets a new box, and no other 
 
 // What the model says that the samples take, once the advice is followed.
 fn advised_bytes(world: World, declared: Set<Text>) -> i128 {
-  world.usage(advised_boxes(world, declared)).bytes
+  world.usage(advised_boxes(load_world(world, declared))).bytes
 }
 
 fn arrays_over(world: World, limit: Int) -> Set<Text> {
@@ -171,10 +165,9 @@ test "the advice never takes more memory than boxing by size, whichever size is 
   seed: u32,
 ) {
   world = each_world(seed)
-  if not world.is_possible() { return }
   declared = random_boxes(world, seed)
-  before = baseline(world, declared) else return
-  expect advised_bytes(world, declared) <= model_by_size.least_bytes(world, before)
+  case = solvable(world, declared) else return
+  expect advised_bytes(world, declared) <= model_by_size.least_bytes(world, case.before)
 }
 
 test "each family of nested enums does as well as boxing by size, whatever else is in the file" (
@@ -182,7 +175,7 @@ test "each family of nested enums does as well as boxing by size, whatever else 
 ) {
   world = World { ..nested_world(seed, family_count: 2), is_rust: each(false, true) }
   declared = random_boxes(world, seed)
-  advised = advised_boxes(world, declared)
+  advised = advised_boxes(load_world(world, declared))
   for _, samples in world.samples.group_by(sample => sample.type_number) {
     family = World { ..world, samples }
     expect family.usage(advised).bytes <= model_by_size.least_bytes(family, declared)
@@ -192,13 +185,13 @@ test "each family of nested enums does as well as boxing by size, whatever else 
 // With no boxes declared, the advice is no worse than having none. So this also rules out any that
 // takes more memory than that.
 fn expect_no_harm(world: World, declared: Set<Text>) {
-  if [declared, Set()].any(boxed => starting_boxes(load_world(world, boxed)) is none) { return }
+  if solvable(world, declared) is none or solvable(world, Set()) is none { return }
   expect advised_bytes(world, declared) <= advised_bytes(world, Set())
 }
 
 test "declared boxes never make the advice worse" (seed: u32) {
   world = each_world(seed)
-  if world.is_possible() { expect_no_harm(world, random_boxes(world, seed)) }
+  expect_no_harm(world, random_boxes(world, seed))
 }
 
 test "declared boxes never make the advice worse, even if they're spread over enums" (seed: u32) {

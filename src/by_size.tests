@@ -1,6 +1,6 @@
 import server/scenarios
 import ./command { expect_report }
-import ./helpers { baseline, boxed_set, boxes_for, declared_plan, load_world }
+import ./helpers { boxed_set, boxes_for, declared_plan, load_world, solvable }
 import ./model { World }
 import ./model_by_size
 import ./worlds { each_world, nested_world, random_boxes }
@@ -18,9 +18,8 @@ fn best_bytes(world: World, before: Set<Text>) -> i128 {
 // The rest of the search would hide most misses here, by finding the same boxes.
 test "no one limit does better" (seed: u32) {
   world = each_world(seed)
-  if not world.is_possible() { return }
-  before = baseline(world, random_boxes(world, seed)) else return
-  expect best_bytes(world, before) <= model_by_size.least_bytes(world, before)
+  case = solvable(world, random_boxes(world, seed)) else return
+  expect best_bytes(world, case.before) <= model_by_size.least_bytes(world, case.before)
 }
 
 test "each family of types gets its own best limit" (seed: u32) {

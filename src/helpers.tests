@@ -92,17 +92,17 @@ pub fn boxes_at(schema: Schema, paths: Set<Text>) -> Boxes {
   Boxes.filled_by(schema.slots, slot => paths.has(slot.path))
 }
 
-// The boxes that the search starts from, or none if a type is too large. No mark may be impossible.
-// cycles.tests compares both answers with the model.
-pub fn starting_boxes(workload: Workload) -> Set<Text>? {
-  plan = cycles.break_cycles(workload, workload.schema.declared_boxes()) catch _ { return none }
-  boxed_set(workload, plan.boxes)
-}
+// `before` has the boxes that the report's "before" should have.
+pub data Case { workload: Workload, before: Set<Text> }
 
-// The boxes that the report's "before" should have, or none if a type is too large.
-pub fn baseline(world: World, declared: Set<Text>) -> Set<Text>? {
-  needed = try starting_boxes(load_world(world, declared))
+// Loads a world that can be given advice. It's none if a mark is impossible or a type is too large,
+// and a drawn test then has nothing to check. cycles.tests checks both of those verdicts.
+pub fn solvable(world: World, declared: Set<Text>) -> Case? {
+  if not world.is_possible() { return none }
+  workload = load_world(world, declared)
+  plan = cycles.break_cycles(workload, workload.schema.declared_boxes()) catch _ { return none }
+  needed = boxed_set(workload, plan.boxes)
   on_names = world.with_each_name_boxed(declared)
   expect world.is_finite(on_names)
-  if world.has_sizes(on_names) { on_names } else { needed }
+  Case { workload, before: if world.has_sizes(on_names) { on_names } else { needed } }
 }

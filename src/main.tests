@@ -2,7 +2,7 @@
 import tasks
 import server/scenarios { CommandResult, run_command, start_command, write_file }
 import ./command { outcome_of, refusal }
-import ./helpers { baseline, boxed_set, load_world }
+import ./helpers { boxed_set, solvable }
 import ./model { World }
 import ./model_report
 import ./schema { Spelling }
@@ -79,16 +79,15 @@ fn comments(output: Str) -> List<Text> {
 test "every number that's printed is the model's, for the declarations that are printed" (seed: u32)
     with scenarios {
   world = each_world(seed)
-  if world.samples.is_empty() or not world.is_possible() { return }
+  if world.samples.is_empty() { return }
   declared = random_boxes(world, seed)
-  workload = load_world(world, declared)
-  before = baseline(world, declared) else return
+  case = solvable(world, declared) else return
 
   with_tool(() => {
     outcome = run_on(world, declared)
     expect outcome.exit_code == 0 and outcome.stderr == ""
-    advised = boxed_set(workload, declarations.parse(outcome.stdout).declared_boxes())
-    expect comments(outcome.stdout) == model_report.comments(world, declared, before, advised)
+    advised = boxed_set(case.workload, declarations.parse(outcome.stdout).declared_boxes())
+    expect comments(outcome.stdout) == model_report.comments(world, declared, case.before, advised)
   })
 }
 

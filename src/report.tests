@@ -1,7 +1,7 @@
 import server/scenarios
 import ./command { expect_report }
 import ./declarations
-import ./helpers { boxed_set, load, load_world, starting_boxes }
+import ./helpers { boxed_set, load, load_world, solvable }
 import ./model { World }
 import ./worlds { Style, each_world, nested_world, random_boxes, random_world }
 
@@ -31,10 +31,8 @@ test "no more advice is needed, even where it comes from boxing by size" (seed: 
 }
 
 fn expect_final_advice(world: World, seed: Int) {
-  if not world.is_possible() { return }
-
-  workload = load_world(world, random_boxes(world, seed))
-  if starting_boxes(workload) is none { return }
+  case = solvable(world, random_boxes(world, seed)) else return
+  workload = case.workload
   advised = advice.advise(workload)
   revised = load_world(world, boxed_set(workload, advised.boxes))
   expect declarations.parse(report_text(workload, advised)) == revised.schema

@@ -158,7 +158,7 @@ test "the search nearly always finds the least memory that any boxes could give"
   for seed in 0..1000 {
     world = World { ..random_world(seed, :plain), is_rust }
     free = Set.of(world.free_paths())
-    if not 4 <= free.size <= 14 or not world.is_finite(free) { continue }
+    if not 4 <= free.size <= 14 or not world.is_possible() { continue }
 
     workload = load_world(world, random_boxes(world, seed))
     plan = best_plan(declared_start(workload))
