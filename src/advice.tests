@@ -94,7 +94,7 @@ test "the comparison has only the boxes that are needed, if one on each name wou
   expect added_paths("struct A([B; 0]) struct B([A; {most + 1}])") == ["A.0[]"]
 }
 
-test "the advice is as good as a box on each name where the search alone isn't, whatever's declared" {
+test "the advice is as good as a box on each name where the moves aren't, whatever's declared" {
   first = each("A(T, Vec<T>)", "box A(T, Vec<T>)")
   last = each("C(Option<u32>, T)", "box C(Option<u32>, T)")
   values = "T = A(B([]), [C(None, A(B([]), []))]) T = C(Some(1), B([])) T = A(B([B([])]), [])"

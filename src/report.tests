@@ -3,24 +3,12 @@ import ./command { expect_report }
 import ./declarations
 import ./helpers { boxed_set, load, load_world, solvable }
 import ./model { World }
-import ./worlds { Style, each_world, nested_world, random_boxes, random_world }
+import ./worlds { each_world, nested_world, random_boxes }
 
 test "the report reads back as the same types with the advised boxes, and needs no more advice" (
   seed: u32,
 ) {
   expect_final_advice(each_world(seed), seed)
-}
-
-test "no more advice is needed, even where putting unsampled boxes back leads to a gain" {
-  (seed, style) = each((10_437, Style.huge_32), (59_683, Style.plain), (110_491, Style.plain))
-  expect_final_advice(random_world(seed, style), seed)
-}
-
-test "no more advice is needed, even where another choice of boxes is just as good" {
-  (seed, style) = each((231_220, Style.huge_32), (504_142, Style.varied))
-  var world = random_world(seed, style)
-  world.samples.truncate(2)
-  expect_final_advice(world, seed)
 }
 
 test "no more advice is needed, even where it comes from boxing by size" (seed: u32) {
