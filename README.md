@@ -1,13 +1,56 @@
 # boxplan
 
-Decides which fields and variants should sit inline and which behind a reference, using counts from
-real data. It breaks recursive cycles with boxes, and then moves other things in and out while that
-lowers the samples' memory. It prints the revised declarations, and compares bytes and hops.
+boxplan tells you which fields and variants of your types should be stored inline, and which should
+go in a *box*, behind a reference. One rare, bulky variant can make every value of a type large, and
+a recursive type can't be stored without a box somewhere. But each box costs an allocation, so the
+best choice depends on your data.
+
+You give the command your type declarations and some sample values. It breaks the recursive cycles
+with boxes, and then moves other things in and out of boxes while that lowers the samples' memory.
+It prints the revised declarations, and compares the memory before and after.
+
+## An example
+
+The file example/expr.types has three types, written much as in Rust. The `inline` mark says that
+`span` must never be boxed.
+
+```
+struct Statement {
+  inline span: Span,
+  line: Box<u32>,
+  comment: Option<String>,
+  value: Expr,
+}
+
+struct Span(u32, u32);
+
+enum Expr {
+  Number(i64),
+  Add(Expr, Expr),
+  Matrix { cells: [f64; 9], is_inverted: bool },
+}
+```
+
+The file example/expr.samples has four values, each after the name of its type.
+
+```
+Statement = Statement { span: Span(0, 9), line: 1, comment: None, value: Number(7) }
+Statement = Statement {
+  span: Span(10, 31),
+  line: 2,
+  comment: Some("the total"),
+  value: Add(Number(1), Add(Number(2), Number(3))),
+}
+Statement = Statement { span: Span(32, 40), line: 3, comment: None, value: Add(Number(4), Number(5)) }
+Expr = Matrix { cells: [1.0, 0.0, 0.0, 0.0, 1.0, 0.0, 0.0, 0.0, 1.0], is_inverted: false }
+```
+
+From the top of this project, build the command and run it on those two files.
 
     stet build -o tmp/boxplan
     tmp/boxplan example/expr.types example/expr.samples
 
-That prints the following, which is itself a valid file of types.
+It prints this report.
 
 ```
 struct Statement {
@@ -43,39 +86,24 @@ enum Expr {
 // As declared, some types were infinite, so "before" has 2 boxes added.
 ```
 
-A reason says what would happen if that box alone were inlined, so savings don't add up. Hops are
-the references followed in one walk over all of the samples.
+The report begins with the revised declarations. Its first table gives the reason for each box that
+comes, stays or goes, and the second gives each type's size in bytes. The last shows that the
+samples now take 440 bytes in place of 1,200. Its *hops* are the references that are followed in one
+walk over all of the samples. The tables are comments, so the whole report is a valid file of types.
 
-A box that you declared is *unsampled* if no sample has a value inside it, as when its variant never
-occurs or it's in a Vec that's always empty. It goes only if putting it back, with the rest of the
-advice unchanged, would take more memory or overflow the address space. Otherwise it stays where you
-wrote it. Its row says `keep box` if it's needed or saves bytes. If inlining it alone would leave
-the total unchanged, the row says `no advice` and `not sampled`, which isn't a recommendation.
+## Running it
 
-The advice never takes more memory than *boxing by size* would. That starts from "before" and picks
-a size, at least a pointer's. From the innermost types outward, it boxes each variant and each
-`Option`'s item that's larger, where the marks allow. The search tries every size, and picks one for
-each group of related types.
+    boxplan [options] TYPES [SAMPLES...]
 
-If your types are infinite, "before" boxes them as you would by hand. It has a box directly around
-each use of a declared type's name that lies on a cycle, unless an `inline` mark forbids one there:
-`Add(Box<Expr>, Box<Expr>)`, `Option<Box<Node>>` or `[Box<Node>; 4]`. No cycle passes through a Vec
-or a declared box, so finite types gain none. The report's last line counts the added boxes, which
-needn't all be needed and don't count as declared. If they would overflow the address space,
-"before" adds only boxes that the types can't do without, on rarely used places.
+Name any number of sample files, or none to read standard input. Values are laid out as in C on a
+64-bit machine with glibc, unless you pass `--layout rust` or one of the other options under "How
+sizes are counted".
 
-A box can't be `Copy`. The advice stays the same for a type that derives `Copy`, but the report
-gives its price. If the type has a box in the revised declarations, itself or in a type that it
-holds inline at any depth, the table of advice is followed by
-`// E derives Copy, which a box rules out.` That goes by an item `Copy`, or a path that ends in it,
-in a `derive` on the type, also inside a `cfg_attr`. **Other ways of being `Copy` aren't seen,**
-such as an `impl` or a macro.
+The exit code is 1 if the types can't be laid out, 2 for bad input and 3 for lost output. Types
+can't be laid out if one is too large, or if `inline` marks leave a cycle with nowhere to put a box.
+The command then names that type or those marks, and recommends nothing.
 
-Name any number of sample files, or none to read standard input. The exit code is 1 if the types
-can't be laid out, as when an `inline` mark is impossible, 2 for bad input and 3 for lost output. If
-marks are impossible, the command names them and recommends nothing.
-
-## Input
+## Writing the input
 
 **Types** are structs and enums, written much as in Rust, with `//` comments. A field holds `bool`,
 `char`, `u8` to `u128`, `i8` to `i128`, `usize`, `isize`, `f32`, `f64`, `String`, `[T; N]`,
@@ -121,6 +149,35 @@ the sizes are still those of the type as it's written.
 Fields come in their declared order, and boxes aren't shown, so the same samples fit the revised
 types. A struct or a variant without fields is just its name, even if it's declared with empty
 brackets.
+
+## Fine points of the report
+
+A reason says what would happen if that box alone were inlined, so savings don't add up.
+
+"Before" is your types with the boxes that you declared. If those types are infinite, it also has a
+box directly around each use of a declared type's name that lies on a cycle, unless an `inline` mark
+forbids one there: `Add(Box<Expr>, Box<Expr>)`, `Option<Box<Node>>` or `[Box<Node>; 4]`. No cycle
+passes through a Vec or a declared box, so finite types gain none. The report's last line counts the
+added boxes, which needn't all be needed and don't count as declared. If they would overflow the
+address space, "before" adds only boxes that the types can't do without, on rarely used places.
+
+A box that you declared is *unsampled* if no sample has a value inside it, as when its variant never
+occurs or it's in a Vec that's always empty. It goes only if putting it back, with the rest of the
+advice unchanged, would take more memory or overflow the address space. Otherwise it stays where you
+wrote it. Its row says `keep box` if it's needed or saves bytes. If inlining it alone would leave
+the total unchanged, the row says `no advice` and `not sampled`, which isn't a recommendation.
+
+The advice never takes more memory than *boxing by size* would. That starts from "before" and picks
+a size, at least a pointer's. From the innermost types outward, it boxes each variant and each
+`Option`'s item that's larger, where the marks allow. The search tries every size, and picks one for
+each group of related types.
+
+A box can't be `Copy`. The advice stays the same for a type that derives `Copy`, but the report
+gives its price. If the type has a box in the revised declarations, itself or in a type that it
+holds inline at any depth, the table of advice is followed by
+`// E derives Copy, which a box rules out.` That goes by an item `Copy`, or a path that ends in it,
+in a `derive` on the type, also inside a `cfg_attr`. **Other ways of being `Copy` aren't seen,**
+such as an `impl` or a macro.
 
 ## How sizes are counted
 
@@ -172,9 +229,25 @@ where they do.** With `#[repr(C)] struct M(u32, bool, u32)`, they give
 bool.
 
 A box can pay just by letting a tag hide, even on a value no larger than a pointer. A variant of one
-field gets any new box on that field, though a `box` that you declared may stay.
+field gets any new box on that field, though a `box` that you declared may stay. For example,
+example/slots.types has these types:
 
-    tmp/boxplan --layout rust example/slots.types example/slots.samples
+```
+enum Slot {
+  Empty,
+  Used(u64),
+}
+
+struct Table(Vec<Slot>);
+```
+
+In example/slots.samples, only one slot in ten is used:
+
+```
+Table = Table([Empty, Empty, Empty, Empty, Empty, Empty, Empty, Empty, Empty, Used(7)])
+```
+
+So `tmp/boxplan --layout rust example/slots.types example/slots.samples` boxes the `u64`:
 
 ```
 // layout: rust
@@ -205,13 +278,13 @@ are counted", which your compiler and allocator may not follow. The proofs begin
 the counts that were read, and end with the advice, before it's printed. src/rules.stet and its
 parts state the rules that they use.
 
-**Proved,** for both "before" and "after", whenever advice is given:
+**These are proved** for both "before" and "after", whenever advice is given:
 
 - Every type has a finite size: none contains itself, except behind a box or in a Vec.
 - Each type's size and alignment are exact, and it fits the address space.
 - The total bytes and hops are exact for the values that were counted in your samples.
 
-**Also proved,** for the same types with the same boxes:
+**These are proved too,** for the same types with the same boxes:
 
 - No type is larger under `--layout rust` than under `--layout c`.
 - Under `--layout rust`, reordering fields changes no size, unless they're a `#[repr(C)]` struct's.
@@ -223,7 +296,7 @@ It's proved that measuring one choice of boxes calls it too large only if it is.
 are refused as too large might fit with other boxes,** since only your own boxes and those on cycles
 are tried.
 
-**Checked on every run.** If one of these fails, the command crashes and prints no advice. It's
+**These are checked on every run.** If one fails, the command crashes and prints no advice. It's
 proved that advice is only given if the first three hold.
 
 - Nothing that you marked `inline` is boxed. For a field, that includes its variant and the items of
@@ -237,32 +310,33 @@ proved that advice is only given if the first three hold.
 
 That the checks always pass is only tested.
 
-**Only tested,** against a model that shares no code with the program, and lays out random samples
-one value at a time:
+**The rest is only tested,** against a model that shares no code with the program, and lays out
+random samples one value at a time:
 
-- Reading the types, counting what's in the samples, and printing. Every number in the report is
-  compared with the model's.
-- That the revised declarations differ from yours only in their boxes, spacing and comments.
-- That attributes and visibilities come back on their own items, and that none but `#[repr(C)]`
-  changes the advice or a number.
-- That just the attributes listed above are refused, however they're spaced or nested.
-- That just the right types get the line about `Copy`.
-- That each saving is exact, and that a box is needed if it's said to break a cycle or to keep a type
-  within the address space.
-- That the rules for unsampled boxes hold by the exact totals.
-- That the boxes you declared never get you worse advice than declaring none, so the advice never
+- The types are read, the samples are counted and the report is printed correctly. Every number in
+  the report is compared with the model's.
+- The revised declarations differ from yours only in their boxes, spacing and comments.
+- Attributes and visibilities come back on their own items, and none but `#[repr(C)]` changes the
+  advice or a number.
+- Just the attributes listed above are refused, however they're spaced or nested.
+- Just the right types get the line about `Copy`.
+- Each saving is exact, and a box is needed if it's said to break a cycle or to keep a type within
+  the address space.
+- The rules for unsampled boxes hold by the exact totals.
+- The boxes that you declared never get you worse advice than declaring none, so the advice never
   takes more memory than having no boxes would.
-- That the advice takes no more memory than boxing by size, at any size, even beside unrelated
-  types.
-- That an enum whose variants each hold one array gets the least memory that it could.
-- That the boxes which "before" adds are the ones described above. Where those wouldn't fit, the
-  model only checks that each box that's added instead is needed.
-- That under `--layout rust` no variant of one field gets a new box, and no one further box that's
+- The advice takes no more memory than boxing by size, at any size, even beside unrelated types.
+- An enum whose variants each hold one array gets the least memory that it could.
+- The boxes that "before" adds are the ones described above. Where those wouldn't fit, the model
+  only checks that each box that's added instead is needed.
+- Under `--layout rust`, no variant of one field gets a new box, and no one further box that's
   allowed would save memory.
-- That marks are called impossible just when they are, and that the right ones are named.
+- Marks are called impossible just when they are, and the right ones are named.
 
 The random types have every scalar, enums of around 256 variants, and arrays near the limit on a
 size. One set of types is also compared with a C compiler and glibc, and another with rustc.
+
+## Limits of the search, and its speed
 
 **The search isn't exhaustive.** On 1,246 small random schemas it found the least possible memory
 for all but 5, where it was 3% to 68% over. Under `--layout rust` it missed on 18 of 7,232, by up to
