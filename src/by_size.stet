@@ -8,21 +8,21 @@ import ./schema { Boxes, NodeId, SlotId }
 import ./score { cost_of_flip, cost_of_resize }
 import ./type_queue { TypeQueue }
 
-// Adds such boxes to those of `start`. Each independent group of types gets whichever limit takes
+// Adds such boxes to those of `base`. Each independent group of types gets whichever limit takes
 // the fewest bytes, out of all that are at least a pointer's size.
-pub fn best_boxes(start: Plan) -> Boxes {
-  schema = start.workload.schema
-  pointer_size = start.workload.machine.pointer_size
-  is_candidate = candidates(start)
-  independent = groups.independent(start, id => {
-    is_candidate[id] and start.layouts[schema.slots[id].target].size > pointer_size
+pub fn best_boxes(base: Plan) -> Boxes {
+  schema = base.workload.schema
+  pointer_size = base.workload.machine.pointer_size
+  is_candidate = candidates(base)
+  independent = groups.independent(base, id => {
+    is_candidate[id] and base.layouts[schema.slots[id].target].size > pointer_size
   })
 
   var sweep = Sweep {
-    start,
+    base,
     is_candidate,
-    boxes: start.boxes,
-    layouts: start.layouts,
+    boxes: base.boxes,
+    layouts: base.layouts,
     largest_kept: Maxima.new(schema.nodes.size),
     queue: TypeQueue.new(schema),
   }
@@ -31,12 +31,12 @@ pub fn best_boxes(start: Plan) -> Boxes {
   limits = members.map(group => sweep.best_limit(group))
   for at, group in members { sweep.apply(limits[at], group) }
 
-  var boxes = copy start.boxes
+  var boxes = copy base.boxes
   for id: SlotId, slot in schema.slots {
-    if sweep.boxes[id] == start.boxes[id] { continue }
+    if sweep.boxes[id] == base.boxes[id] { continue }
 
     // Under Rust's layout a variant of one field gets its box on that field, for the same cost.
-    is_boxable = schema.is_boxable(id, start.workload.machine.convention)
+    is_boxable = schema.is_boxable(id, base.workload.machine.convention)
     boxes[if is_boxable { id } else { schema.nodes[slot.target].slots[0] }] = true
   }
 
@@ -44,12 +44,12 @@ pub fn best_boxes(start: Plan) -> Boxes {
 }
 
 // Says which slots may get a box by their size.
-fn candidates(start: Plan) -> SideTable<SlotId, Bool> {
-  schema = start.workload.schema
+fn candidates(base: Plan) -> SideTable<SlotId, Bool> {
+  schema = base.workload.schema
   var found = SideTable<SlotId, Bool>.new()
   for id: SlotId, slot in schema.slots {
     is_alternative = schema.nodes[slot.owner].shape is :choice | :option
-    found.push(is_alternative and not slot.mark.is_pinned and not start.boxes[id])
+    found.push(is_alternative and not slot.mark.is_pinned and not base.boxes[id])
   }
 
   found
@@ -59,20 +59,20 @@ fn candidates(start: Plan) -> SideTable<SlotId, Bool> {
 // leave a type too large, since a lower limit can still be the best. Such a type keeps its last
 // layout.
 type Sweep {
-  start: read Plan,
+  base: read Plan,
   is_candidate: SideTable<SlotId, Bool>,
   boxes: Boxes,
   layouts: Layouts,
   oversized: Set<NodeId> = Set(),
-  growth: i128 = 0,      // in the samples' bytes, since `start`
+  growth: i128 = 0,      // in the samples' bytes, since `base`
   largest_kept: Maxima,  // the size of each type's largest inline candidate
-  queue: TypeQueue,      // by their ranks in `start`, so innermost first; empty between calls
+  queue: TypeQueue,      // by their ranks in `base`, so innermost first; empty between calls
 }
 
 // Goes down through every limit that gives a group other boxes, and returns the highest of the
 // best. The group then keeps nothing larger than a pointer, so it's out of the next one's way.
 fn Sweep.best_limit(edit self, group: [NodeId]) -> Size {
-  machine = @start.workload.machine
+  machine = @base.workload.machine
   var best = machine.max_size(), least = @growth
   @oversized.clear()  // Any that are left belong to another group.
   @apply(best, group)
@@ -87,8 +87,8 @@ fn Sweep.best_limit(edit self, group: [NodeId]) -> Size {
 
 // Chooses the boxes of these types anew, and then of each type whose parts change, innermost first.
 fn Sweep.apply(edit self, limit: Size, types: [NodeId]) {
-  workload = @start.workload
-  for node in types { @queue.push(node, priority: @start.ranks[node]) }
+  workload = @base.workload
+  for node in types { @queue.push(node, priority: @base.ranks[node]) }
   while @queue.pop() is some(node) {
     @largest_kept.set(node, @choose_boxes(node, limit))
     previous = @layouts[node]
@@ -100,12 +100,12 @@ fn Sweep.apply(edit self, limit: Size, types: [NodeId]) {
     _ = @oversized.swap_remove(node)
     if current == previous { continue }
     @layouts[node] = current
-    holders = @start.holders[node]
+    holders = @base.holders[node]
     @growth += cost_of_resize(workload, @boxes, node, holders, previous, current).bytes
     for id in holders {
-      if workload.schema.is_embedded(id) and not @start.boxes[id] {
+      if workload.schema.is_embedded(id) and not @base.boxes[id] {
         owner = workload.schema.slots[id].owner
-        @queue.push(owner, priority: @start.ranks[owner])
+        @queue.push(owner, priority: @base.ranks[owner])
       }
     }
   }
@@ -113,7 +113,7 @@ fn Sweep.apply(edit self, limit: Size, types: [NodeId]) {
 
 // Returns the size of the largest candidate that stays inline.
 fn Sweep.choose_boxes(edit self, node: NodeId, limit: Size) -> Size {
-  workload = @start.workload
+  workload = @base.workload
   var largest: Size = 0
   for id in workload.schema.nodes[node].slots {
     if not @is_candidate[id] { continue }

@@ -18,7 +18,7 @@ fn expect_up_to_date(plan: Plan) {
   expect plan.score == fresh.score and plan.layouts == fresh.layouts
 
   // A slip in these wouldn't show until some later move missed a cycle.
-  expect plan.queue.is_empty() and not plan.queue.is_queued.items.has(true)
+  expect type_queue.is_clear(plan.queue)
   schema = plan.workload.schema
   for id: SlotId, slot in schema.slots {
     if schema.is_embedded(id) and not plan.boxes[id] {

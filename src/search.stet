@@ -23,13 +23,15 @@ pub fn best_plan(start: Start) -> Plan {
   finish(start, own_draft, rival: finish(bare, bare_draft, rival: none))
 }
 
-// Makes moves from the boxes that are needed, and then from the baseline if that's still ahead.
+// Makes moves from the boxes that are needed, and takes the rival's if those are better. If the
+// baseline is still ahead, as it is now and then, the moves go on from there.
 fn draft(start: Start, rival: Plan?) -> Plan {
   from start
 
   var plan = copy start.needed
   descend(edit plan)
   if rival is some(other) and other.score < plan.score {
+    // A copy of the rival would go on borrowing from the other search.
     plan = Plan.new(start.needed.workload, other.boxes) catch _ {
       panic("a plan's types have sizes")
     }

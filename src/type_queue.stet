@@ -7,8 +7,6 @@ pub fn TypeQueue.new(schema: Schema) -> TypeQueue {
   TypeQueue { heap: Heap(), is_queued: SideTable.filled(schema.nodes, false) }
 }
 
-pub fn TypeQueue.is_empty(self) -> Bool { @heap.is_empty() }
-
 // A type that's already waiting keeps its place.
 pub fn TypeQueue.push(edit self, node: NodeId, priority: Int) {
   if @is_queued[node] { return }
