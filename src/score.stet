@@ -16,10 +16,12 @@ pub fn Score.add(edit self, change: Score) {
 
 // What it adds to box a slot, or else to inline it, before any type around it changes its size.
 pub inline fn cost_of_flip(workload: Workload, id: SlotId, to_boxed: Bool, value: Layout) -> Score {
-  Score {
-    bytes: workload.heap_bytes(id, to_boxed, value) - workload.heap_bytes(id, not to_boxed, value),
-    hops: workload.hops(id, to_boxed, value) - workload.hops(id, not to_boxed, value),
-    box_count: if to_boxed { 1 } else { -1 },
+  bytes = workload.heap_bytes(id, true, value) - workload.heap_bytes(id, false, value)
+  hops = workload.hops(id, true, value) - workload.hops(id, false, value)
+  if to_boxed {
+    Score { bytes, hops, box_count: 1 }
+  } else {
+    Score { bytes: -bytes, hops: -hops, box_count: -1 }
   }
 }
 
